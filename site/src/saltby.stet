@@ -1,0 +1,29 @@
+// The links of Saltby, an invented harbor town, and the versions of them that the essay visits.
+import ./web { Link, Site, Web, farm_link, town }
+
+pub const usual_jump_percent = 15
+
+table links_out(site: Site) -> List<Site> {
+  :bait or :bakery or :cat or :farm => [:coupons]
+  :band                             => [:tavern, :tides]
+  :coupons                          => [:gazette]
+  :ferry                            => [:bait, :coupons, :tavern]
+  :forum                            => [:bakery, :cat, :coupons]
+  :gazette                          => [:lighthouse, :tavern]
+  :lighthouse                       => [:museum, :tides]
+  :museum                           => [:bakery, :forum]
+  :tavern                           => [:band, :ferry, :gazette]
+  :tides                            => [:gazette]
+}
+
+pub const plain = Web { links: town.flat_map(from => links_out(from).map(to => Link { from, to })) }
+pub const with_dead_end = Web { links: plain.links.filter(link => link.from != :tides) }
+pub const with_circle = Web { links: plain.links.filter(link => not leaves_circle(link)) }
+pub const with_both_traps = Web { links: with_circle.links.filter(link => link.from != :tides) }
+pub const rescued = Web { ..with_both_traps, jump_percent: usual_jump_percent }
+pub const with_jumps = Web { ..plain, jump_percent: usual_jump_percent }
+pub const with_farm = with_jumps.toggled(farm_link)
+
+fn leaves_circle(link: Link) -> Bool {
+  link.from is :band | :tavern and link.to is not :band | :tavern
+}

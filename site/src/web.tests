@@ -1,0 +1,29 @@
+import ./saltby
+
+// The chance of one choice, in parts of 12,000.
+fn chance(web: Web, from: Site, to: Site, way: Way) -> Int {
+  choices = web.choices(from)
+  odds = choices.filter(choice => choice.to == to and choice.way == way).sum(choice => choice.odds)
+  odds * 12_000 / choices.sum(choice => choice.odds)
+}
+
+test "without jumps, a wanderer picks evenly among the links" {
+  expect saltby.plain.choices(:tavern).map(choice => choice.to) == [:band, :ferry, :gazette]
+  expect chance(saltby.plain, :tavern, each(:band, :ferry, :gazette), :link) == 4_000
+}
+
+test "jumps take their percentage, and the links share the rest" {
+  expect chance(saltby.with_jumps, :tavern, :band, :link) == 3_400
+  expect chance(saltby.with_jumps, :tavern, each(:cat, :tavern), :jump) == 150
+  expect chance(saltby.with_jumps, :tavern, :farm, :jump) == 0
+}
+
+test "a dead end holds its wanderers, unless they can jump" {
+  expect chance(saltby.with_dead_end, :tides, :tides, :stay) == 12_000
+  expect chance(saltby.rescued, :tides, each(:cat, :tides), :jump) == 1_000
+}
+
+test "the farm has half of all pages, so it gets half of all jumps" {
+  expect chance(saltby.with_farm, :tavern, :farm, :jump) == 900
+  expect chance(saltby.with_farm, :tavern, :cat, :jump) == 75
+}
