@@ -63,8 +63,8 @@ pub fn Web.toggled(self, link: Link) -> Web {
 
 // The dots, the scores and the forecast all take the wanderers' rule from here.
 pub fn Web.choices(self, from: Site) -> List<Choice> {
-  claim not result.is_empty()
-  claim every choice in result { choice.odds > 0 }
+  claim any choice in result { choice.odds > 0 }
+  claim every choice in result { choice.odds >= 0 }
   claim every choice in result {
     if choice.way == :link { @has_link(from, choice.to) }
   }
@@ -78,5 +78,5 @@ pub fn Web.choices(self, from: Site) -> List<Choice> {
   jump_odds = @jump_percent * max(targets.size, 1)
   links = targets.map(to => Choice { to, way: :link, odds: link_odds })
   jumps = @sites().map(to => Choice { to, way: :jump, odds: jump_odds * to.pages })
-  (links + jumps).filter(choice => choice.odds > 0)
+  if @jump_percent == 0 { links } else { links + jumps }
 }
