@@ -89,4 +89,10 @@ pub fn Crowd.is_within(self, grains: Int, other: Crowd) -> Bool {
   Site.all.all(site => (@at(site) - other.at(site)).abs() <= grains)
 }
 
-pub fn Crowd.is_steady(self, web: Web) -> Bool { @is_within(negligible, @after_click(web)) }
+pub fn Crowd.is_steady(self, web: Web) -> Bool {
+  claim result == every site: Site {
+    1000 * (@at(site) - @after_click(web).at(site)).abs() <= grains_per_point
+  }
+
+  @is_within(negligible, @after_click(web))
+}

@@ -1,0 +1,110 @@
+// One crowd's progress through a web, and whether there's a ranking to give yet.
+import ./crowd { Crowd, grains_per_point, negligible }
+import ./forecast
+import ./scores { Scores }
+import ./web { Site, Web, town }
+
+// The page whose score swings widest, and how far.
+pub data Swing { site: Site, low: Int, high: Int }
+
+pub type Status = settling | settled | oscillating(Swing)
+
+pub type Experiment {
+  pub readonly web: Web,
+  pub readonly crowd: Crowd,
+  pub readonly status: Status,
+  // Skipping ahead loses count.
+  pub readonly clicks: Int?,
+  ending: Crowd,
+  // The scores keep their order until they settle, so that rows don't jump about.
+  order: List<Site>,
+}
+  claim (@status is :oscillating(_)) == not @ending.is_steady(@web)
+  claim if @status == :settled { identical(@crowd, @ending) }
+  // Even the order gives no ranking away while the shares oscillate.
+  claim if @status is :oscillating(_) { @order == @web.sites() }
+
+pub fn Experiment.new(on: Web) -> Experiment { starting(crowd.spread_evenly(on), on) }
+
+fn starting(start: Crowd, on: Web) -> Experiment {
+  ending = forecast.long_run(start, on)
+  status: Status = if ending.is_steady(on) {
+    :settling
+  } else {
+    :oscillating(widest_swing(ending, on))
+  }
+
+  Experiment { web: on, crowd: start, status, clicks: 0, ending, order: on.sites() }
+}
+
+// The same crowd goes on in a changed web. It clicks once straight away, so that no score is
+// explained by a link that has gone.
+pub fn Experiment.rewired(self, changed: Web) -> Experiment {
+  require changed.sites() == @web.sites()
+
+  var next = starting(@crowd, changed)
+  if next.status == :settling { next.order = @order }
+  next.click()
+  next
+}
+
+pub fn Experiment.click(edit self) {
+  if @status == :settled { return }
+
+  @crowd = @crowd.after_click(@web)
+  @clicks = @clicks.map(count => count + 1)
+  if @status == :settling and @crowd.is_within(grains_per_point, @ending) { @settle() }
+}
+
+pub fn Experiment.skipped_ahead(self) -> Experiment {
+  var later = copy self
+  if later.status == :settled { return later }
+
+  later.clicks = none
+  if later.status == :settling { later.settle() } else { later.crowd = @ending }
+  later
+}
+
+fn Experiment.settle(edit self) {
+  require @status == :settling
+
+  @crowd = @ending
+  @status = :settled
+  @order = @web.sites().sorted_by(site => (site == :farm, -@ending.at(site)))
+}
+
+pub fn Experiment.scores(self) -> Scores { Scores(@crowd, @order) }
+
+// Pages whose shares are equal have the same rank. The farm has none, since it isn't one page.
+pub fn Experiment.rank(self, site: Site) -> Int? {
+  claim (result is not none) == (@status == :settled and site != :farm)
+
+  // Nobody is given a ranking that another click would disturb.
+  claim if result is not none { @crowd.is_steady(@web) }
+
+  if @status != :settled or site == :farm { return none }
+
+  share = @crowd.at(site)
+  1 + town.count(other => @crowd.at(other) > share + negligible)
+}
+
+pub fn Experiment.is_tied(self, site: Site) -> Bool {
+  place = @rank(site) else return false
+  town.any(other => other != site and @rank(other) == place)
+}
+
+fn widest_swing(start: Crowd, on: Web) -> Swing {
+  // No page's cycle can be longer than a ring through the whole town.
+  var cycle = List<Scores>(), moving = copy start
+  for _ in town {
+    cycle.push(Scores(moving, on.sites()))
+    moving = moving.after_click(on)
+  }
+
+  swings = town.map(site => {
+    points = cycle.map(moment => moment.of(site).points).sorted()
+    Swing { site, low: points[0], high: points[points.size - 1] }
+  })
+
+  swings.sorted_by(swing => swing.low - swing.high)[0]
+}

@@ -1,0 +1,56 @@
+import ./helpers { AnyWeb }
+import ./saltby
+import ./web { Link }
+
+fn clicked(on: Web, times: Int) -> Experiment {
+  var run = Experiment(on)
+  for _ in 0..times { run.click() }
+
+  run
+}
+
+test "there's no ranking until the shares settle" {
+  expect clicked(saltby.plain, 5).rank(:gazette) is none
+
+  run = clicked(saltby.plain, 40)
+  expect run.status == :settled
+  expect run.order.map(site => run.rank(site) else 0) == [1, 2, 3, 4, 5, 6, 7, 7, 9, 10, 11, 12]
+  expect town.filter(site => run.is_tied(site)) == [:band, :ferry]
+}
+
+test "a closed circle is never ranked, however long it runs" {
+  for run in [clicked(saltby.with_circle, 200), Experiment(saltby.with_circle).skipped_ahead()] {
+    expect run.status == :oscillating(Swing { site: :band, low: 455, high: 545 })
+    expect town.all(site => run.rank(site) is none)
+  }
+}
+
+test "jumps free a trapped crowd, and where it began makes no difference" {
+  trapped = Experiment(saltby.with_both_traps).skipped_ahead()
+  freed = trapped.rewired(saltby.rescued).skipped_ahead()
+  expect freed.crowd.is_within(negligible, Experiment(saltby.rescued).ending)
+  expect freed.rank(:tavern) == 1
+}
+
+test "a link that's cut leaves the contributions at once, and the ranking is taken down" {
+  cut = saltby.plain.toggled(Link { from: :gazette, to: :lighthouse })
+  run = clicked(saltby.plain, 40).rewired(cut)
+  expect run.scores().of(:lighthouse).contributions.is_empty()
+  expect run.rank(:gazette) is none
+}
+
+test "with no links at all, every page ties for first" {
+  run = clicked(Web { links: [], jump_percent: each(0, 15) }, 1)
+  expect town.all(site => run.rank(site) == 1)
+}
+
+test "the verdict agrees with what more clicks really do" (sample: AnyWeb) {
+  run = Experiment(sample.web()).skipped_ahead()
+  var later = copy run.crowd, has_moved = false
+  for _ in 0..24 {
+    later = later.after_click(run.web)
+    if town.any(site => (later.at(site) - run.crowd.at(site)).abs() > 1000) { has_moved = true }
+  }
+
+  expect has_moved == (run.rank(:gazette) is none)
+}
