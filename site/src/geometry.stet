@@ -1,0 +1,76 @@
+// Where things are on the map, in the units of its viewBox.
+import ./web { Link, Site, town }
+
+pub const width = 760.0
+pub const height = 700.0
+pub const badge_radius = 20.0
+
+// The square of a crowd's radius grows by this for each wanderer, so its area shows its size.
+const room_per_wanderer = 7.5
+
+pub data Point { x: F64, y: F64 }
+
+pub fn Point.plus(self, other: Point) -> Point { Point { x: @x + other.x, y: @y + other.y } }
+
+pub fn Point.minus(self, other: Point) -> Point { Point { x: @x - other.x, y: @y - other.y } }
+
+pub fn Point.times(self, factor: F64) -> Point { Point { x: @x * factor, y: @y * factor } }
+
+pub fn Point.length(self) -> F64 { (@x * @x + @y * @y).sqrt() }
+
+pub fn Point.written(self) -> Text { "{@x.to_fixed(1)} {@y.to_fixed(1)}" }
+
+pub fn polar(radius: F64, angle: F64) -> Point {
+  Point { x: radius * angle.cos(), y: radius * angle.sin() }
+}
+
+pub table center(site: Site) -> Point {
+  :bait       => Point { x: 600.0, y: 585.0 }
+  :bakery     => Point { x: 250.0, y: 305.0 }
+  :band       => Point { x: 660.0, y: 112.0 }
+  :cat        => Point { x: 105.0, y: 550.0 }
+  :coupons    => Point { x: 350.0, y: 500.0 }
+  :ferry      => Point { x: 590.0, y: 448.0 }
+  :forum      => Point { x: 85.0, y: 380.0 }
+  :gazette    => Point { x: 425.0, y: 315.0 }
+  :lighthouse => Point { x: 265.0, y: 105.0 }
+  :museum     => Point { x: 95.0, y: 185.0 }
+  :tavern     => Point { x: 662.0, y: 295.0 }
+  :tides      => Point { x: 465.0, y: 125.0 }
+  :farm       => Point { x: 350.0, y: 645.0 }
+}
+
+pub fn crowd_radius(wanderers: Int) -> F64 {
+  inner = badge_radius + 4.0
+  (inner * inner + F64(wanderers) * room_per_wanderer).sqrt()
+}
+
+pub data Curve { start: Point, control: Point, end: Point }
+
+// A link bows to one side, so that the link coming back doesn't lie on top of it.
+pub fn bowed(start: Point, end: Point) -> Curve {
+  gap = end.minus(start)
+  sideways = Point { x: gap.y, y: -gap.x }
+  Curve { start, control: start.plus(gap.times(0.5)).plus(sideways.times(0.1)), end }
+}
+
+// A link's arrow runs between the edges of two crowds.
+pub fn arrow(link: Link, leaving: Int, arriving: Int) -> Curve {
+  whole = bowed(center(link.from), center(link.to))
+  span = whole.end.minus(whole.start).length()
+  from = (crowd_radius(leaving) + 3.0) / span
+  to = 1.0 - (crowd_radius(arriving) + 7.0) / span
+  Curve { start: whole.at(from), control: whole.blend(from, to), end: whole.at(to) }
+}
+
+pub fn Curve.at(self, t: F64) -> Point { @blend(t, t) }
+
+// The control point of the part of the curve that runs from s to t.
+fn Curve.blend(self, s: F64, t: F64) -> Point {
+  (first, last) = ((1.0 - s) * (1.0 - t), s * t)
+  @start.times(first).plus(@control.times(1.0 - first - last)).plus(@end.times(last))
+}
+
+pub fn Curve.path(self) -> Text {
+  "M {@start.written()} Q {@control.written()} {@end.written()}"
+}

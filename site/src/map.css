@@ -1,0 +1,61 @@
+/* The map is as large as fits in its container, and keeps the shape of its viewBox. */
+.map {
+  position: relative;
+  width: min(100cqw, 100cqh * 760 / 700);
+  user-select: none;
+}
+
+.map > svg {
+  position: relative;
+  display: block;
+  width: 100%;
+  overflow: visible;
+}
+
+marker { fill: var(--mist); }
+
+.line {
+  fill: none;
+  stroke: #56709a;
+  stroke-width: 1.6;
+  transition: d 0.5s, stroke 0.2s;
+}
+
+.site { cursor: pointer; outline: none; }
+.reach { fill: transparent; }
+
+.halo {
+  fill: var(--lantern);
+  fill-opacity: 0.09;
+  stroke: var(--lantern);
+  stroke-opacity: 0.28;
+  transition: r 0.5s;
+}
+
+.disc {
+  fill: #203556;
+  stroke: #6f8bb8;
+  stroke-width: 1.5;
+  transition: fill 0.2s;
+}
+
+.emblem { color: var(--moon); font-size: 22px; }
+.site:hover .disc { stroke: var(--moon); }
+.site:focus-visible .halo { stroke: var(--moon); stroke-opacity: 1; stroke-width: 3; }
+.site[aria-pressed="true"] .disc { fill: var(--moon); stroke: var(--moon); }
+.site[aria-pressed="true"] .emblem { color: var(--night); }
+
+text {
+  fill: var(--moon);
+  font-size: 16px;
+  text-anchor: middle;
+  paint-order: stroke;
+  stroke: var(--night);
+  stroke-width: 6;
+  stroke-linejoin: round;
+  transition: translate 0.5s;
+}
+
+@container (width < 520px) or (height < 460px) {
+  text { font-size: 22px; }
+}
