@@ -29,3 +29,36 @@ body {
     transition: none !important;
   }
 }
+
+/* The essay's prose, which several files write. */
+article {
+  font: clamp(1.06rem, 0.7rem + 0.5vw, 1.25rem) / 1.5 var(--font-serif);
+}
+
+article :is(h1, h2, p) { margin: 0; }
+h1 { font-size: clamp(2.3rem, 4.2vw, 4.4rem); line-height: 1; }
+h1 em { color: var(--primary-text); }
+article h2 { font-size: 1.75em; line-height: 1.1; }
+.lede { font-size: 1.2em; font-style: italic; line-height: 1.35; }
+
+.kicker {
+  color: var(--primary-text);
+  font: 700 0.72rem var(--font-sans);
+  letter-spacing: 0.1em;
+  text-transform: uppercase;
+}
+
+.aside {
+  padding: 0.85rem 1rem;
+  border: 1px solid light-dark(#e6d5b3, #453a2a);
+  border-radius: 0.7rem;
+  background: light-dark(#fffdf7, #262220);
+  font: 0.92rem / 1.45 var(--font-sans);
+}
+
+.aside > strong { display: block; margin-bottom: 0.15rem; }
+
+/* An aside whose words change keeps its height, so that the essay doesn't shift. */
+.aside[role="status"] { min-height: 6rem; }
+
+.footnote { color: var(--muted-foreground); font: 0.82rem / 1.45 var(--font-sans); }

@@ -1,4 +1,5 @@
-import test_tabs { css, open_tab }
+import test_tabs { css, open_tab, wait }
+import ./reading { go_to, numbers, paused_at, points }
 
 with test_tabs
 
@@ -18,4 +19,55 @@ test "a guess can be made on the map, and changed in the directory or by keyboar
   expect tab.has_text(css(".guess"), "Your guess is the Museum.")
   tab.press_in("Ferry on the map", "enter")
   expect tab.has_text(css(".guess"), "Your guess is the Ferry.")
+}
+
+test "scrolling releases the crowd, and scrolling back takes the scores away" {
+  tab = open_tab("/")
+  tab.scroll_by(css("h1"), 0.0, 800.0)
+  expect points(tab) == [84, 84, 84, 84, 83, 83, 83, 83, 83, 83, 83, 83]
+  tab.scroll_by(css("#chapter-crowd h2"), 0.0, -800.0)
+  expect points(tab).is_empty()
+}
+
+test "one click moves the shares on the list and the map alike, and a pause holds them" {
+  tab = paused_at(:crowd)
+  tab.click("One click")
+  wait(10s)
+  expect tab.is_visible("After 1 click")
+
+  // The Coupon Hut gets all of three pages' 83.3, and a third of two more.
+  expect numbers(tab, ".score-coupons .points") == [305]
+  expect numbers(tab, ".site tspan") == points(tab)
+  expect tab.count(css(".rank")) == 0
+  tab.click("Spread the crowd out again")
+  expect numbers(tab, ".score-coupons .points") == [83]
+}
+
+test "the crowd settles by itself into a ranking, and totals a thousand all the way" {
+  tab = paused_at(:crowd)
+  tab.click("Play")
+  always(() => points(tab).sum() == 1000, () => wait(25s))
+  expect tab.texts(css(".score")) == [
+    "1 Gazette 245", "2 Tavern 170", "3 Lighthouse 122", "4 Coupon Hut 99", "5 Tide Table 89",
+    "6 Museum 61", "=7 Brass Band 57", "=7 Ferry 56", "9 Bakery 41", "10 Forum 31",
+    "11 Bait Shop 19", "12 Cat Blog 10",
+  ]
+  expect tab.texts(css(".total")) == ["Total 1000"]
+  expect tab.texts(css(".outcome strong")) == ["Settled"]
+}
+
+test "the guess is judged once the shares settle, and can't be changed afterward" {
+  (guess, verdict) = each(
+    ("Coupon Hut", "Your guess, the Coupon Hut, came 4th with 99."),
+    ("Ferry", "Your guess, the Ferry, tied for 7th with 56."),
+    ("Gazette", "You guessed it."),
+  )
+  tab = open_tab("/")
+  tab.click("{guess} on the map")
+  go_to(tab, :crowd)
+  expect tab.has_text(css(".answer"), "Who will win?")
+  tab.click("Skip ahead")
+  go_to(tab, :guess)
+  tab.click("Tavern on the map")
+  expect tab.texts(css(".answer")) == ["The Gazette wins, with 245 points. {verdict}"]
 }

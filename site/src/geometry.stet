@@ -25,12 +25,12 @@ pub fn polar(radius: F64, angle: F64) -> Point {
 }
 
 pub table center(site: Site) -> Point {
-  :bait       => Point { x: 600.0, y: 585.0 }
+  :bait       => Point { x: 645.0, y: 590.0 }
   :bakery     => Point { x: 250.0, y: 305.0 }
   :band       => Point { x: 660.0, y: 112.0 }
   :cat        => Point { x: 105.0, y: 550.0 }
   :coupons    => Point { x: 350.0, y: 500.0 }
-  :ferry      => Point { x: 590.0, y: 448.0 }
+  :ferry      => Point { x: 555.0, y: 455.0 }
   :forum      => Point { x: 85.0, y: 380.0 }
   :gazette    => Point { x: 425.0, y: 315.0 }
   :lighthouse => Point { x: 265.0, y: 105.0 }
@@ -38,6 +38,14 @@ pub table center(site: Site) -> Point {
   :tavern     => Point { x: 662.0, y: 295.0 }
   :tides      => Point { x: 465.0, y: 125.0 }
   :farm       => Point { x: 350.0, y: 645.0 }
+}
+
+// How far a page's label is moved to the right, to keep it off the arrows.
+pub table label_shift(site: Site) -> F64 {
+  :gazette          => 48.0
+  :tavern           => 36.0
+  :bakery or :ferry => -22.0
+  else              => 0.0
 }
 
 pub fn crowd_radius(wanderers: Int) -> F64 {

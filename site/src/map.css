@@ -47,7 +47,7 @@ marker { fill: var(--mist); }
 
 text {
   fill: var(--moon);
-  font-size: 16px;
+  font-size: 18px;
   text-anchor: middle;
   paint-order: stroke;
   stroke: var(--night);
@@ -56,6 +56,8 @@ text {
   transition: translate 0.5s;
 }
 
+tspan { fill: var(--lantern); font-weight: 700; }
+
 @container (width < 520px) or (height < 460px) {
-  text { font-size: 22px; }
+  text { font-size: 23px; }
 }

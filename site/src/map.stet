@@ -26,15 +26,23 @@ pub view WebMap() {
   </div>
 }
 
+fn shown_at(site: Site) -> Int {
+  if essay.chapter.has_crowd { essay.scores.of(site).points } else { 0 }
+}
+
 view Arrow(link: Link) {
   <g class="arrow from-{link.from.name} to-{link.to.name}">
     <title>"{link.from.title} links to {link.to.title}"</title>
-    <path class="line" d={geometry.arrow(link, 0, 0).path()} marker-end="url(#arrowhead)"/>
+    <path
+      class="line"
+      d={geometry.arrow(link, shown_at(link.from), shown_at(link.to)).path()}
+      marker-end="url(#arrowhead)"
+    />
   </g>
 }
 
 view Badge(site: Site) {
-  live radius = crowd_radius(0)
+  live radius = crowd_radius(shown_at(site))
   live label_y = if center(site).y < 200.0 { -@radius - 12.0 } else { @radius + 22.0 }
 
   <g
@@ -54,6 +62,9 @@ view Badge(site: Site) {
     <g class="emblem" transform="translate(-11 -11)">
       <Icon name={portraits.icon(site)} width="22" height="22"/>
     </g>
-    <text style.translate="0 {@label_y}px">{site.title}</text>
+    <text x={geometry.label_shift(site)} style.translate="0 {@label_y}px">
+      {site.title}
+      if essay.chapter.has_crowd { " " <tspan>"{shown_at(site)}"</tspan> }
+    </text>
   </g>
 }

@@ -2,7 +2,11 @@
   position: sticky;
   top: 0;
   display: grid;
-  grid-template: minmax(0, 1fr) / minmax(0, 1fr) clamp(16rem, 21vw, 21rem);
+  grid-template:
+    "caption panel" 4.6rem
+    "scene panel" minmax(0, 1fr)
+    "controls contents" 2.5rem
+    / minmax(0, 1fr) clamp(15rem, 20vw, 21rem);
   gap: 0.5rem;
   height: 100dvh;
   padding: 0.75rem;
@@ -10,9 +14,15 @@
   color: var(--moon);
 }
 
-.scene { display: grid; place-items: center; container-type: size; }
+.caption { grid-area: caption; padding: 0.6rem 0.75rem 0; }
+.caption p { margin: 0; color: var(--mist); font-size: 0.875rem; line-height: 1.35; }
+.caption strong { display: block; color: var(--moon); font-size: 1.1rem; }
+.controls { grid-area: controls; align-self: center; padding-inline: 0.75rem; }
+.contents { grid-area: contents; align-self: center; }
+.scene { grid-area: scene; display: grid; place-items: center; container-type: size; }
 
 .panel {
+  grid-area: panel;
   align-self: center;
   max-height: 100%;
   padding: 0.5rem;

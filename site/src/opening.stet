@@ -1,0 +1,54 @@
+// The first chapters, in which links are all that there is.
+import ./essay
+import ./experiment { Experiment }
+import ./saltby
+import ./scrolling { Passage }
+import ./wording
+
+live answer = Experiment(saltby.plain).skipped_ahead()
+live scores = @answer.scores()
+
+pub view Guess() {
+  <Passage chapter={:guess}>
+    <p class="kicker">"An essay you can rewire"</p>
+    <h1>"Importance " <em>"flows"</em> " through links"</h1>
+    <p class="lede">
+      "Release wandering readers onto a tiny web, and see why one good link can outweigh a dozen poor ones."
+    </p>
+    <p>
+      "The harbor town of Saltby has twelve web pages. You are its search engine, and you may not "
+      "read a word of them. All you know is who links to whom."
+    </p>
+    <div class="aside guess" role="status">
+      <strong>"Which page matters most?"</strong>
+      match (essay.guess, essay.is_answer_out) {
+        (none, false) => "Pick one on the map or in the list."
+        (none, true) => "You have seen the answer, so guessing is closed."
+        (some(site), false) => "Your guess is the {site.title}. Scroll on to put it to the test."
+        (some(site), true) => "Your guess was the {site.title}. The answer is out, so it stands."
+      }
+    </div>
+  </Passage>
+}
+
+pub view Release() {
+  <Passage chapter={:crowd}>
+    <p>
+      "One wanderer is an anecdote. Here are a thousand, spread evenly over the town, all clicking at once."
+    </p>
+    <p>
+      "A page’s " <b>"score"</b> " is how many of the thousand you should expect to find there. "
+      "At first the crowd sloshes about. Then each page begins to gain readers exactly as fast as "
+      "it loses them."
+    </p>
+    <div class="aside answer" role="status">
+      if essay.is_answer_out {
+        <strong>"The Gazette wins, with {@scores.of(:gazette).points} points."</strong>
+        {wording.verdict_on_guess(essay.guess, @answer)}
+      } else {
+        <strong>"Who will win?"</strong>
+        "Wait for the shares to settle, or use the buttons under the map to skip ahead."
+      }
+    </div>
+  </Passage>
+}

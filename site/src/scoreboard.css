@@ -1,0 +1,46 @@
+.scores { margin: 0; padding: 0; list-style: none; }
+.ranked { animation: unveil 0.7s; }
+
+@keyframes unveil {
+  from { opacity: 0; }
+}
+
+.summary {
+  display: grid;
+  grid-template-columns: 1.6rem 1fr auto auto;
+  gap: 0.15rem 0.25rem;
+  align-items: center;
+  width: 100%;
+  padding: 0.32rem 0.4rem 0.38rem 0.6rem;
+  border-radius: 0.5rem;
+  line-height: 1.25;
+  text-align: start;
+  font-variant-numeric: tabular-nums;
+}
+
+.place { color: var(--mist); }
+.points { color: var(--lantern); }
+
+.track {
+  position: relative;
+  grid-column: 2 / 4;
+  height: 4px;
+  border-radius: 2px;
+  background: #ffffff12;
+}
+
+.bar {
+  display: block;
+  height: 100%;
+  border-radius: inherit;
+  background: var(--lantern);
+  transition: width 0.5s;
+}
+
+.total {
+  display: flex;
+  justify-content: space-between;
+  margin: 0.4rem 0 0;
+  padding: 0.5rem 1.5rem 0.2rem 2.45rem;
+  border-top: 1px solid var(--night-line);
+}

@@ -1,0 +1,42 @@
+// Every page's share of the thousand points.
+import ./essay
+import ./scores { Score }
+
+pub view Scoreboard() {
+  // The bars share a scale, which only stretches if one of them wouldn't fit.
+  live scale = max(essay.scores.rows.map(row => row.points).max() else 0, 300)
+
+  <h2>
+    <span class="board-title">
+      match essay.run.status {
+        :settling => "Shares so far"
+        :settled => "Final ranking"
+        :oscillating(_) => "Ranking withheld"
+      }
+    </span>
+    <span>"Points"</span>
+  </h2>
+  <ul class="scores" class.ranked={essay.run.status == :settled}>
+    for score in essay.scores.rows key score.site.name { <Row score={score} scale={@scale}/> }
+  </ul>
+  <p class="total">"Total " <strong>"{essay.scores.rows.sum(row => row.points)}"</strong></p>
+}
+
+view Row(score: Score, scale: Int) {
+  <li class="score score-{score.site.name}">
+    <div class="summary">
+      <span class="place">
+        if essay.run.rank(score.site) is some(rank) {
+          <span class="rank">
+            if essay.run.is_tied(score.site) { "={rank}" } else { "{rank}" }
+          </span>
+        }
+      </span>
+      <span class="name">{score.site.title}</span>
+      <strong class="points">"{score.points}"</strong>
+      <span class="track">
+        <span class="bar" style.width="{100.0 * F64(score.points) / F64(scale)}%"></span>
+      </span>
+    </div>
+  </li>
+}

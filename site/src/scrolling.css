@@ -1,0 +1,34 @@
+.passage {
+  display: flex;
+  flex-direction: column;
+  gap: 0.9rem;
+  min-height: 100svh;
+  padding-block: max(2rem, 50svh - 21.5rem) 3rem;
+  opacity: 0.45;
+  transition: opacity 0.4s;
+}
+
+.current { opacity: 1; }
+
+.onward {
+  align-self: start;
+  margin-top: 0.3rem;
+  font: 600 0.9rem var(--font-sans);
+  text-align: start;
+  white-space: normal;
+}
+
+nav { display: flex; justify-content: space-between; }
+
+nav button {
+  display: grid;
+  place-items: center;
+  width: 1.65rem;
+  height: 1.65rem;
+  border-radius: 50%;
+  color: var(--mist);
+  font-size: 0.78rem;
+}
+
+nav button:hover { background: var(--night-line); }
+nav button[aria-current="true"] { background: var(--lantern); color: var(--night); font-weight: 700; }

@@ -1,0 +1,43 @@
+// The sentences that depend on how an experiment is going.
+import ./experiment { Experiment, Status, Swing }
+import ./web { Site }
+
+pub table headline(status: Status) -> Str {
+  :settling       => "Still settling"
+  :settled        => "Settled"
+  :oscillating(_) => "The shares keep oscillating"
+}
+
+pub fn explanation(status: Status) -> Text {
+  match status {
+    :settling => "The shares are still moving, so there is no ranking yet."
+    :settled => "Everyone keeps clicking, but the shares hold still. This is the final ranking."
+    :oscillating(swing) => "There is no final ranking. {describe(swing)}"
+  }
+}
+
+fn describe(swing: Swing) -> Text {
+  range = if swing.low == swing.high {
+    "by less than a point"
+  } else {
+    "between {swing.low} and {swing.high}"
+  }
+
+  "The {swing.site.title} ends up swinging {range} forever."
+}
+
+pub table ordinal(rank: Int) -> Text {
+  1    => "1st"
+  2    => "2nd"
+  3    => "3rd"
+  else => "{rank}th"
+}
+
+pub fn verdict_on_guess(guess: Site?, settled: Experiment) -> Text {
+  site = guess else return "Would you have guessed it?"
+  rank = settled.rank(site) else panic("The guess is judged on a web that settles.")
+  if rank == 1 { return "You guessed it." }
+
+  came = if settled.is_tied(site) { "tied for" } else { "came" }
+  "Your guess, the {site.title}, {came} {ordinal(rank)} with {settled.scores().of(site).points}."
+}
