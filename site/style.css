@@ -59,6 +59,6 @@ article h2 { font-size: 1.75em; line-height: 1.1; }
 .aside > strong { display: block; margin-bottom: 0.15rem; }
 
 /* An aside whose words change keeps its height, so that the essay doesn't shift. */
-.aside[role="status"] { min-height: 6rem; }
+.aside:is([role="status"], .trail) { min-height: 6rem; }
 
 .footnote { color: var(--muted-foreground); font: 0.82rem / 1.45 var(--font-sans); }

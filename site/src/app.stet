@@ -6,6 +6,7 @@ view Page() {
   <main>
     <article>
       <opening.Guess/>
+      <opening.Walk/>
       <opening.Release/>
     </article>
     <Stage/>

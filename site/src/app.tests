@@ -23,9 +23,9 @@ test "a guess can be made on the map, and changed in the directory or by keyboar
 
 test "scrolling releases the crowd, and scrolling back takes the scores away" {
   tab = open_tab("/")
-  tab.scroll_by(css("h1"), 0.0, 800.0)
+  tab.scroll_by(css("h1"), 0.0, 1600.0)
   expect points(tab) == [84, 84, 84, 84, 83, 83, 83, 83, 83, 83, 83, 83]
-  tab.scroll_by(css("#chapter-crowd h2"), 0.0, -800.0)
+  tab.scroll_by(css("#chapter-crowd h2"), 0.0, -1600.0)
   expect points(tab).is_empty()
 }
 
@@ -70,4 +70,17 @@ test "the guess is judged once the shares settle, and can't be changed afterward
   go_to(tab, :guess)
   tab.click("Tavern on the map")
   expect tab.texts(css(".answer")) == ["The Gazette wins, with 245 points. {verdict}"]
+}
+
+test "the lone wanderer follows links, and is painted where her trail ends" {
+  tab = paused_at(:walk)
+  tab.click("One click")
+  tab.click("One click")
+  wait(3s)
+
+  // Those two pages have one link each, so she has no choice.
+  expect tab.texts(css(".trail span")) == ["Cat Blog → Coupon Hut → Gazette"]
+  zoom = tab.bounding_box(css("canvas")).width / 760.0
+  expect tab.color_at(css("canvas"), 449.0 * zoom, 315.0 * zoom).a == 255
+  expect tab.color_at(css("canvas"), 129.0 * zoom, 550.0 * zoom).a == 0
 }

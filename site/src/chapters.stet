@@ -4,6 +4,7 @@ import ./saltby
 
 pub table Chapter | title: Str                 | has_crowd: Bool {
   guess           | "Which page matters most?" | false
+  walk            | "Follow one reader"        | false
   crowd           | "Release the crowd"        | true
 }
 
@@ -11,6 +12,6 @@ pub fn Chapter.number(self) -> Int { Int(self) + 1 }
 
 pub fn Chapter.opening(self) -> Experiment {
   match self {
-    :guess | :crowd => Experiment(saltby.plain)
+    :guess | :walk | :crowd => Experiment(saltby.plain)
   }
 }

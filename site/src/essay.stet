@@ -1,7 +1,11 @@
 // What the reader has done so far, and what's on the stage.
 import ./chapters { Chapter }
 import ./experiment { Experiment }
+import ./swarm { Swarm }
 import ./web { Site }
+
+const first_stop = Site.cat
+const trail_length = 5
 
 pub var chapter = Chapter.guess
 pub var run = Chapter.guess.opening()
@@ -11,6 +15,14 @@ pub var guess: Site? = none
 // Once the reader has seen the answer, their guess stands.
 pub var is_answer_out = false
 
+pub var dots = Swarm(Random.below(1_000_000))
+
+// How many times the dots have been sent somewhere.
+pub var trips = 0
+
+// The last few pages that the lone wanderer visited.
+pub var trail: List<Site> = [first_stop]
+
 pub live scores = @run.scores()
 
 // The first clicks are slow enough to follow, and a crowd with far to go is then hurried along.
@@ -19,16 +31,12 @@ pub live pace = match @run.clicks {
   else => 1500ms
 }
 
-var changes = 0
-
 task keep_clicking {
   run while @is_playing and @chapter != :guess
-  restart on @changes
+  restart on @trips
 
-  loop {
-    await sleep(@pace)
-    click()
-  }
+  await sleep(@pace)
+  click()
 }
 
 pub fn enter(next: Chapter) {
@@ -54,16 +62,32 @@ pub fn skip_ahead() { show(@run.skipped_ahead()) }
 pub fn start_over() { show(Experiment(@run.web)) }
 
 fn click() {
-  @run.click()
+  @dots.click(@run.web)
+  if @chapter.has_crowd {
+    @run.click()
+  } else {
+    @trail.push(@dots.wanderers[0].to.site)
+    if @trail.size > trail_length { @trail.remove(0) }
+  }
+
   take_note()
 }
 
 fn show(take next: Experiment) {
   @run = next
-  @changes += 1
+  match @chapter {
+    :guess => @dots.dismiss()
+    :walk => {
+      @dots.leave_one_at(first_stop)
+      @trail = [first_stop]
+    }
+    else => @dots.gather(@scores)
+  }
+
   take_note()
 }
 
 fn take_note() {
+  @trips += 1
   if @run.status == :settled { @is_answer_out = true }
 }

@@ -1,5 +1,6 @@
 // The drawing of the web.
 import icons { Icon }
+import ./dots { Dots }
 import ./essay
 import ./geometry { badge_radius, center, crowd_radius }
 import ./portraits
@@ -7,6 +8,7 @@ import ./web { Link, Site, town }
 
 pub view WebMap() {
   <div class="map">
+    <Dots/>
     <svg viewBox="0 0 {geometry.width} {geometry.height}" role="group" aria-label="Map of the web">
       <marker
         id="arrowhead"

@@ -31,6 +31,28 @@ pub view Guess() {
   </Passage>
 }
 
+pub view Walk() {
+  <Passage chapter={:walk}>
+    <p>
+      "You could count links as if they were votes. The Coupon Hut would win, with five. But links "
+      "cost nothing, and a link that nobody sees is worth nothing."
+    </p>
+    <p>
+      "So imagine a reader with endless time and no taste. She opens a page, picks one of its links "
+      <b>"at random"</b> ", and clicks. Then she does it again, forever."
+    </p>
+    <div class="aside trail">
+      <strong>"Her latest stops"</strong>
+      <span>{essay.trail.map(site => site.title).join(" → ")}</span>
+    </div>
+    <p>
+      "She has no favorites, yet she keeps turning up in the same places. Call a page "
+      <b>"important"</b>
+      " if she is often on it."
+    </p>
+  </Passage>
+}
+
 pub view Release() {
   <Passage chapter={:crowd}>
     <p>
@@ -50,5 +72,9 @@ pub view Release() {
         "Wait for the shares to settle, or use the buttons under the map to skip ahead."
       }
     </div>
+    <p class="footnote">
+      "Every dot rolls its own dice, so the real head count wobbles. That’s the white tick on each "
+      "bar. The scores leave luck out, and always total exactly 1000."
+    </p>
   </Passage>
 }

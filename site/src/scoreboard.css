@@ -37,6 +37,15 @@
   transition: width 0.5s;
 }
 
+.tick {
+  position: absolute;
+  top: -2px;
+  width: 2px;
+  height: 8px;
+  background: var(--moon);
+  transition: left 0.5s;
+}
+
 .total {
   display: flex;
   justify-content: space-between;

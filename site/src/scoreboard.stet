@@ -22,6 +22,8 @@ pub view Scoreboard() {
   <p class="total">"Total " <strong>"{essay.scores.rows.sum(row => row.points)}"</strong></p>
 }
 
+fn percent(points: Int, scale: Int) -> F64 { 100.0 * F64(min(points, scale)) / F64(scale) }
+
 view Row(score: Score, scale: Int) {
   <li class="score score-{score.site.name}">
     <div class="summary">
@@ -35,7 +37,8 @@ view Row(score: Score, scale: Int) {
       <span class="name">{score.site.title}</span>
       <strong class="points">"{score.points}"</strong>
       <span class="track">
-        <span class="bar" style.width="{100.0 * F64(score.points) / F64(scale)}%"></span>
+        <span class="bar" style.width="{percent(score.points, scale)}%"></span>
+        <span class="tick" style.left="{percent(essay.dots.count_at(score.site), scale)}%"></span>
       </span>
     </div>
   </li>

@@ -1,9 +1,10 @@
 .passage {
   display: flex;
   flex-direction: column;
-  gap: 0.9rem;
+  justify-content: center;
+  gap: 1rem;
   min-height: 100svh;
-  padding-block: max(2rem, 50svh - 21.5rem) 3rem;
+  padding-block: 2rem;
   opacity: 0.45;
   transition: opacity 0.4s;
 }
@@ -12,7 +13,9 @@
 
 .onward {
   align-self: start;
-  margin-top: 0.3rem;
+  display: flex;
+  gap: 0.35rem;
+  align-items: center;
   font: 600 0.9rem var(--font-sans);
   text-align: start;
   white-space: normal;

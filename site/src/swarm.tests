@@ -1,0 +1,30 @@
+import ./experiment { Experiment }
+import ./helpers { AnyWeb }
+import ./saltby
+
+fn released(on: Web, clicks: Int) -> Swarm {
+  var dots = Swarm(7)
+  dots.gather(Experiment(on).scores())
+  for _ in 0..clicks { dots.click(on) }
+
+  dots
+}
+
+test "the dots end up near the scores, though they never see them" {
+  on = each(saltby.plain, saltby.with_dead_end, saltby.rescued, saltby.with_farm)
+  dots = released(on, 80)
+  for score in Experiment(on).skipped_ahead().scores().rows {
+    // That's four standard deviations at least.
+    expect (dots.count_at(score.site) - score.points).pow(2) <= 16 * (score.points + 1)
+  }
+}
+
+test "dots only follow links that exist, and never share a seat" (sample: AnyWeb) {
+  on = sample.web()
+  dots = released(on, 2)
+  expect Set.of(dots.wanderers.map(wanderer => wanderer.to)).size == 1000
+  for wanderer in dots.wanderers {
+    if wanderer.way == :link { expect on.has_link(wanderer.from.site, wanderer.to.site) }
+    if wanderer.way == :jump { expect on.jump_percent > 0 }
+  }
+}
