@@ -8,6 +8,7 @@ view Page() {
       <opening.Guess/>
       <opening.Walk/>
       <opening.Release/>
+      <opening.Receipts/>
     </article>
     <Stage/>
     <Tooltips/>

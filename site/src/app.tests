@@ -1,5 +1,5 @@
 import test_tabs { css, open_tab, wait }
-import ./reading { go_to, numbers, paused_at, points }
+import ./reading { go_to, numbers, paused_at, points, receipt, toggle_score }
 
 with test_tabs
 
@@ -83,4 +83,21 @@ test "the lone wanderer follows links, and is painted where her trail ends" {
   zoom = tab.bounding_box(css("canvas")).width / 760.0
   expect tab.color_at(css("canvas"), 449.0 * zoom, 315.0 * zoom).a == 255
   expect tab.color_at(css("canvas"), 129.0 * zoom, 550.0 * zoom).a == 0
+}
+
+test "a score opens into its contributions, in the list and on the arrows" {
+  tab = paused_at(:receipts)
+  expect receipt(tab) == [
+    "Bakery its only link 41", "Bait Shop its only link 19", "Ferry 1 of its 3 links 19",
+    "Cat Blog its only link 10", "Forum 1 of its 3 links 10",
+  ]
+  expect tab.texts(css(".sum")) == ["Arrivals in all 99"]
+  expect numbers(tab, ".arrow.from-bakery text") == [41]
+  expect tab.texts(css("#chapter-receipts b")) == ["99 points", "122 points"]
+
+  tab.click("Lighthouse on the map")
+  expect receipt(tab) == ["Gazette 1 of its 2 links 122"]
+  expect numbers(tab, ".arrow text") == [122]
+  toggle_score(tab, :lighthouse)
+  expect receipt(tab).is_empty()
 }

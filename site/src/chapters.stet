@@ -1,11 +1,13 @@
 // The essay's chapters, and the experiment that each one opens with.
 import ./experiment { Experiment }
 import ./saltby
+import ./web { Site }
 
 pub table Chapter | title: Str                 | has_crowd: Bool {
   guess           | "Which page matters most?" | false
   walk            | "Follow one reader"        | false
   crowd           | "Release the crowd"        | true
+  receipts        | "Open a score"             | true
 }
 
 pub fn Chapter.number(self) -> Int { Int(self) + 1 }
@@ -13,5 +15,12 @@ pub fn Chapter.number(self) -> Int { Int(self) + 1 }
 pub fn Chapter.opening(self) -> Experiment {
   match self {
     :guess | :walk | :crowd => Experiment(saltby.plain)
+    :receipts => Experiment(saltby.plain).skipped_ahead()
   }
+}
+
+// The page whose score is open as a chapter begins.
+pub table subject(chapter: Chapter) -> Site? {
+  :receipts => :coupons
+  else      => none
 }

@@ -6,7 +6,7 @@ button {
   gap: 0.7rem;
   align-items: center;
   width: 100%;
-  padding: 0.42rem 0.6rem;
+  padding: clamp(0.25rem, 4vh - 1.4rem, 0.8rem) 0.6rem;
   border-radius: 0.5rem;
   line-height: 1.25;
   text-align: start;

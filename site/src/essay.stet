@@ -15,6 +15,9 @@ pub var guess: Site? = none
 // Once the reader has seen the answer, their guess stands.
 pub var is_answer_out = false
 
+// The page whose score is open.
+pub var opened: Site? = none
+
 pub var dots = Swarm(Random.below(1_000_000))
 
 // How many times the dots have been sent somewhere.
@@ -24,6 +27,7 @@ pub var trips = 0
 pub var trail: List<Site> = [first_stop]
 
 pub live scores = @run.scores()
+pub live marked = if @chapter.has_crowd { @opened } else { @guess }
 
 // The first clicks are slow enough to follow, and a crowd with far to go is then hurried along.
 pub live pace = match @run.clicks {
@@ -43,11 +47,21 @@ pub fn enter(next: Chapter) {
   if next == @chapter { return }
 
   @chapter = next
+  @opened = chapters.subject(next)
   show(next.opening())
 }
 
+// Picking a page makes a guess, until there are scores to open.
 pub fn choose(site: Site) {
-  if not @is_answer_out and not @chapter.has_crowd { @guess = site }
+  if @chapter.has_crowd {
+    @opened = if @opened == site { none } else { site }
+  } else if not @is_answer_out {
+    @guess = site
+  }
+}
+
+pub fn shown_at(site: Site) -> Int {
+  if @chapter.has_crowd { @scores.of(site).points } else { 0 }
 }
 
 pub fn play_or_pause() { @is_playing = not @is_playing }

@@ -12,15 +12,6 @@
   overflow: visible;
 }
 
-marker { fill: var(--mist); }
-
-.line {
-  fill: none;
-  stroke: #56709a;
-  stroke-width: 1.6;
-  transition: d 0.5s, stroke 0.2s;
-}
-
 .site { cursor: pointer; outline: none; }
 .reach { fill: transparent; }
 

@@ -78,3 +78,25 @@ pub view Release() {
     </p>
   </Passage>
 }
+
+pub view Receipts() {
+  <Passage chapter={:receipts}>
+    <p>
+      "Every reader came from somewhere, so every score has a receipt. The Coupon Hut has five "
+      "links, but they come from back streets. Together they bring it "
+      <b>"{@scores.of(:coupons).points} points"</b> "."
+    </p>
+    <p>
+      "The Lighthouse has just one. But it comes from the Gazette, which is crowded and has only "
+      "two ways out. That link is worth " <b>"{@scores.of(:lighthouse).points} points"</b> "."
+    </p>
+    <div class="aside">
+      <strong>"A page splits its score evenly among its links."</strong>
+      "So a good link is one from an important page that links to little else."
+    </div>
+    <p class="footnote">
+      "Pick any page to open its score. Points are rounded so that they add up, which can leave "
+      "equal shares a point apart. An = marks a true tie."
+    </p>
+  </Passage>
+}

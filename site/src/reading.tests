@@ -1,6 +1,7 @@
 // Steps and readings that the page tests share.
 import test_tabs { BrowserTab, css, open_tab }
 import ./chapters { Chapter }
+import ./web { Site }
 
 pub fn go_to(tab: BrowserTab, chapter: Chapter) { tab.click("{chapter.number()}. {chapter.title}") }
 
@@ -18,3 +19,7 @@ pub fn numbers(tab: BrowserTab, selector: Str) -> List<Int> {
 }
 
 pub fn points(tab: BrowserTab) -> List<Int> { numbers(tab, ".score .points") }
+
+pub fn toggle_score(tab: BrowserTab, site: Site) { tab.click(css(".score-{site.name} button")) }
+
+pub fn receipt(tab: BrowserTab) -> List<Text> { tab.texts(css(".receipt li")) }

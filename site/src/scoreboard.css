@@ -11,13 +11,15 @@
   gap: 0.15rem 0.25rem;
   align-items: center;
   width: 100%;
-  padding: 0.32rem 0.4rem 0.38rem 0.6rem;
+  padding: clamp(0.2rem, 2.4vh - 0.85rem, 0.6rem) 0.4rem;
+  padding-inline-start: 0.6rem;
   border-radius: 0.5rem;
   line-height: 1.25;
   text-align: start;
   font-variant-numeric: tabular-nums;
 }
 
+.open, .summary:hover { border-radius: 0.5rem; background: var(--night-line); }
 .place { color: var(--mist); }
 .points { color: var(--lantern); }
 
@@ -47,9 +49,12 @@
 }
 
 .total {
+  position: sticky;
+  bottom: -0.5rem;
   display: flex;
   justify-content: space-between;
-  margin: 0.4rem 0 0;
-  padding: 0.5rem 1.5rem 0.2rem 2.45rem;
+  margin: auto 0 -0.5rem;
+  padding: 0.55rem 1.5rem 0.55rem 2.45rem;
+  background: var(--night-raised);
   border-top: 1px solid var(--night-line);
 }

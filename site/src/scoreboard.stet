@@ -1,5 +1,7 @@
 // Every page's share of the thousand points.
+import icons { Icon }
 import ./essay
+import ./receipt { Receipt }
 import ./scores { Score }
 
 pub view Scoreboard() {
@@ -25,8 +27,10 @@ pub view Scoreboard() {
 fn percent(points: Int, scale: Int) -> F64 { 100.0 * F64(min(points, scale)) / F64(scale) }
 
 view Row(score: Score, scale: Int) {
-  <li class="score score-{score.site.name}">
-    <div class="summary">
+  live is_open = essay.opened == score.site
+
+  <li class="score score-{score.site.name}" class.open={@is_open}>
+    <button class="plain summary" aria-expanded={@is_open} on.click={essay.choose(score.site)}>
       <span class="place">
         if essay.run.rank(score.site) is some(rank) {
           <span class="rank">
@@ -36,10 +40,12 @@ view Row(score: Score, scale: Int) {
       </span>
       <span class="name">{score.site.title}</span>
       <strong class="points">"{score.points}"</strong>
+      <Icon name={if @is_open { icons.chevron_down } else { icons.chevron_right }}/>
       <span class="track">
         <span class="bar" style.width="{percent(score.points, scale)}%"></span>
         <span class="tick" style.left="{percent(essay.dots.count_at(score.site), scale)}%"></span>
       </span>
-    </div>
+    </button>
+    if @is_open { <Receipt score={score}/> }
   </li>
 }

@@ -23,8 +23,8 @@
 
 .panel {
   grid-area: panel;
-  align-self: center;
-  max-height: 100%;
+  display: flex;
+  flex-direction: column;
   padding: 0.5rem;
   overflow-y: auto;
   border: 1px solid var(--night-line);

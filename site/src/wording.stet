@@ -1,6 +1,7 @@
 // The sentences that depend on how an experiment is going.
 import ./experiment { Experiment, Status, Swing }
-import ./web { Site }
+import ./scores { Source }
+import ./web { Site, Web }
 
 pub table headline(status: Status) -> Str {
   :settling       => "Still settling"
@@ -40,4 +41,20 @@ pub fn verdict_on_guess(guess: Site?, settled: Experiment) -> Text {
 
   came = if settled.is_tied(site) { "tied for" } else { "came" }
   "Your guess, the {site.title}, {came} {ordinal(rank)} with {settled.scores().of(site).points}."
+}
+
+pub table source_name(source: Source) -> Text {
+  :start      => "Started here"
+  :link(site) => site.title
+  :jumps      => "Random jumps"
+  :stuck      => "Stuck here"
+}
+
+pub fn source_detail(source: Source, on: Web) -> Text {
+  match source {
+    :start | :jumps => ""
+    :stuck => "no way out"
+    :link(site) if on.targets(site).size == 1 => "its only link"
+    :link(site) => "1 of its {on.targets(site).size} links"
+  }
 }

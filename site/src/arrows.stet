@@ -1,0 +1,47 @@
+// The links on the map. Each is as thick as the flow along it.
+import ./essay
+import ./geometry
+import ./web { Link }
+
+pub view Arrows() {
+  <Arrowhead id="arrowhead"/>
+  <Arrowhead id="lit-arrowhead"/>
+  for link in essay.run.web.links key "{link.from.name} {link.to.name}" { <Arrow link={link}/> }
+}
+
+view Arrowhead(...marker) {
+  <marker
+    viewBox="0 0 10 10"
+    refX="6"
+    refY="5"
+    markerWidth="15"
+    markerHeight="15"
+    markerUnits="userSpaceOnUse"
+    orient="auto"
+    ...
+  >
+    <path d="M 0 0.5 L 10 5 L 0 9.5 L 2 5 Z"/>
+  </marker>
+}
+
+view Arrow(link: Link) {
+  live curve = geometry.arrow(link, essay.shown_at(link.from), essay.shown_at(link.to))
+  live flow = if essay.chapter.has_crowd {
+    essay.scores.of(link.to).from(:link(link.from))
+  } else {
+    0
+  }
+
+  live is_lit = essay.marked == link.to
+
+  <g class="arrow from-{link.from.name} to-{link.to.name}" class.lit={@is_lit}>
+    <title>"{link.from.title} links to {link.to.title}"</title>
+    <path class="line" d={@curve.path()} stroke-width={1.6 + F64(min(@flow, 150)) / 50.0}/>
+    if @is_lit and essay.chapter.has_crowd {
+      <g transform="translate({@curve.at(0.45).written()})">
+        <rect x="-21" y="-12" width="42" height="24" rx="12"/>
+        <text y="6">"{@flow}"</text>
+      </g>
+    }
+  </g>
+}
