@@ -1,6 +1,7 @@
 import widgets/tooltips { Tooltips }
 import ./opening
 import ./stage { Stage }
+import ./traps
 
 view Page() {
   <main>
@@ -9,6 +10,9 @@ view Page() {
       <opening.Walk/>
       <opening.Release/>
       <opening.Receipts/>
+      <traps.DeadEnd/>
+      <traps.Circle/>
+      <traps.Jump/>
     </article>
     <Stage/>
     <Tooltips/>

@@ -11,5 +11,7 @@ marker { fill: var(--mist); }
 
 .lit .line { stroke: var(--moon); stroke-opacity: 0.85; marker-end: url(#lit-arrowhead); }
 
+.severed { fill: none; stroke: var(--alarm); stroke-width: 1.3; stroke-linecap: round; }
+
 rect { fill: var(--moon); }
 text { fill: var(--night); font-size: 17px; font-weight: 700; text-anchor: middle; }

@@ -1,12 +1,33 @@
 // The links on the map. Each is as thick as the flow along it.
 import ./essay
 import ./geometry
+import ./saltby
 import ./web { Link }
 
 pub view Arrows() {
   <Arrowhead id="arrowhead"/>
   <Arrowhead id="lit-arrowhead"/>
-  for link in essay.run.web.links key "{link.from.name} {link.to.name}" { <Arrow link={link}/> }
+  for link in saltby.plain.links key name(link) {
+    if not essay.run.web.links.has(link) { <Severed link={link}/> }
+  }
+  for link in essay.run.web.links key name(link) { <Arrow link={link}/> }
+}
+
+fn name(link: Link) -> Text { "{link.from.name} {link.to.name}" }
+
+fn course(link: Link) -> geometry.Curve {
+  geometry.arrow(link, essay.shown_at(link.from), essay.shown_at(link.to))
+}
+
+// Where one of Saltby's own links used to be.
+view Severed(link: Link) {
+  <g class="severed">
+    <path d={course(link).path()} stroke-dasharray="3 6"/>
+    <path
+      d="M {course(link).at(0.5).written()} m -6 -6 l 12 12 m 0 -12 l -12 12"
+      stroke-width="2.5"
+    />
+  </g>
 }
 
 view Arrowhead(...marker) {
@@ -25,7 +46,7 @@ view Arrowhead(...marker) {
 }
 
 view Arrow(link: Link) {
-  live curve = geometry.arrow(link, essay.shown_at(link.from), essay.shown_at(link.to))
+  live curve = course(link)
   live flow = if essay.chapter.has_crowd {
     essay.scores.of(link.to).from(:link(link.from))
   } else {

@@ -8,6 +8,9 @@ pub table Chapter | title: Str                 | has_crowd: Bool {
   walk            | "Follow one reader"        | false
   crowd           | "Release the crowd"        | true
   receipts        | "Open a score"             | true
+  dead_end        | "A dead end"               | true
+  circle          | "A closed circle"          | true
+  jump            | "The random jump"          | true
 }
 
 pub fn Chapter.number(self) -> Int { Int(self) + 1 }
@@ -16,11 +19,17 @@ pub fn Chapter.opening(self) -> Experiment {
   match self {
     :guess | :walk | :crowd => Experiment(saltby.plain)
     :receipts => Experiment(saltby.plain).skipped_ahead()
+    :dead_end => Experiment(saltby.with_dead_end)
+    :circle => Experiment(saltby.with_circle)
+
+    // The crowd begins in the traps, so that the reader sees it escape.
+    :jump => Experiment(saltby.with_both_traps).skipped_ahead().rewired(saltby.rescued)
   }
 }
 
 // The page whose score is open as a chapter begins.
 pub table subject(chapter: Chapter) -> Site? {
   :receipts => :coupons
+  :dead_end => :tides
   else      => none
 }

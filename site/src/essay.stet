@@ -1,8 +1,9 @@
 // What the reader has done so far, and what's on the stage.
 import ./chapters { Chapter }
 import ./experiment { Experiment }
+import ./saltby
 import ./swarm { Swarm }
-import ./web { Site }
+import ./web { Percent, Site, Web }
 
 const first_stop = Site.cat
 const trail_length = 5
@@ -74,6 +75,22 @@ pub fn step() {
 pub fn skip_ahead() { show(@run.skipped_ahead()) }
 
 pub fn start_over() { show(Experiment(@run.web)) }
+
+pub fn jump_percent_in(place: Chapter) -> Percent {
+  if place == @chapter { @run.web.jump_percent } else { saltby.usual_jump_percent }
+}
+
+// A chapter's controls can be in reach before it has scrolled onto the stage.
+pub fn set_jump_percent(place: Chapter, jump_percent: Percent) {
+  enter(place)
+  rewire(Web { ..@run.web, jump_percent })
+}
+
+fn rewire(changed: Web) {
+  @run = @run.rewired(changed)
+  @dots.click(changed)
+  take_note()
+}
 
 fn click() {
   @dots.click(@run.web)

@@ -30,6 +30,7 @@
   transition: fill 0.2s;
 }
 
+.dead-end .halo { stroke: var(--alarm); stroke-opacity: 1; stroke-width: 2.5; }
 .emblem { color: var(--moon); font-size: 22px; }
 .site:hover .disc { stroke: var(--moon); }
 .site:focus-visible .halo { stroke: var(--moon); stroke-opacity: 1; stroke-width: 3; }

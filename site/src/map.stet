@@ -23,6 +23,7 @@ view Badge(site: Site) {
 
   <g
     class="site site-{site.name}"
+    class.dead-end={essay.run.web.is_dead_end(site)}
     transform="translate({center(site).x} {center(site).y})"
     role="button"
     tabindex="0"

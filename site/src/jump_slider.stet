@@ -1,0 +1,20 @@
+// Sets how often the wanderers in one chapter jump.
+import ./chapters { Chapter }
+import ./essay
+import ./web { Percent }
+
+pub view JumpSlider(chapter: Chapter, least: Percent = 0, most: Percent = 100) {
+  live percent = essay.jump_percent_in(chapter)
+
+  <label>
+    <span>"Chance of a random jump " <strong>"{@percent}%"</strong></span>
+    <input
+      type="range"
+      aria-label="Chance of a random jump"
+      min={least}
+      max={most}
+      value={@percent}
+      on.input={essay.set_jump_percent(chapter, value)}
+    />
+  </label>
+}
