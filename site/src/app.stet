@@ -1,4 +1,5 @@
 import widgets/tooltips { Tooltips }
+import ./farm
 import ./opening
 import ./stage { Stage }
 import ./traps
@@ -13,6 +14,7 @@ view Page() {
       <traps.DeadEnd/>
       <traps.Circle/>
       <traps.Jump/>
+      <farm.Weighing/>
     </article>
     <Stage/>
     <Tooltips/>

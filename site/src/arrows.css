@@ -10,6 +10,7 @@ marker { fill: var(--mist); }
 }
 
 .lit .line { stroke: var(--moon); stroke-opacity: 0.85; marker-end: url(#lit-arrowhead); }
+.from-farm .line { marker-end: none; }
 
 .severed { fill: none; stroke: var(--alarm); stroke-width: 1.3; stroke-linecap: round; }
 

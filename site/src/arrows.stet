@@ -1,8 +1,8 @@
 // The links on the map. Each is as thick as the flow along it.
 import ./essay
-import ./geometry
+import ./geometry { Curve, bowed, center }
 import ./saltby
-import ./web { Link }
+import ./web { Link, Site }
 
 pub view Arrows() {
   <Arrowhead id="arrowhead"/>
@@ -15,8 +15,15 @@ pub view Arrows() {
 
 fn name(link: Link) -> Text { "{link.from.name} {link.to.name}" }
 
-fn course(link: Link) -> geometry.Curve {
-  geometry.arrow(link, essay.shown_at(link.from), essay.shown_at(link.to))
+fn edge_of(site: Site) -> F64 { geometry.crowd_radius(essay.shown_at(site)) + 3.0 }
+
+// An arrow runs between the edges of two crowds, and leaves room for its head.
+fn course(link: Link) -> Curve {
+  bowed(center(link.from), center(link.to)).trimmed(edge_of(link.from), edge_of(link.to) + 6.0)
+}
+
+fn farm_course(number: Int) -> Curve {
+  bowed(geometry.farm_page(number), center(:coupons)).trimmed(8.0, edge_of(:coupons))
 }
 
 // Where one of Saltby's own links used to be.
@@ -53,13 +60,18 @@ view Arrow(link: Link) {
     0
   }
 
+  live tag_at = if link.from == :farm { farm_course(5).at(0.2) } else { @curve.at(0.45) }
   live is_lit = essay.marked == link.to
 
   <g class="arrow from-{link.from.name} to-{link.to.name}" class.lit={@is_lit}>
     <title>"{link.from.title} links to {link.to.title}"</title>
-    <path class="line" d={@curve.path()} stroke-width={1.6 + F64(min(@flow, 150)) / 50.0}/>
+    if link.from == :farm {
+      for number in 0..link.from.pages { <path class="line" d={farm_course(number).path()}/> }
+    } else {
+      <path class="line" d={@curve.path()} stroke-width={1.6 + F64(min(@flow, 150)) / 50.0}/>
+    }
     if @is_lit and essay.chapter.has_crowd {
-      <g transform="translate({@curve.at(0.45).written()})">
+      <g transform="translate({@tag_at.written()})">
         <rect x="-21" y="-12" width="42" height="24" rx="12"/>
         <text y="6">"{@flow}"</text>
       </g>

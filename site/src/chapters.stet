@@ -11,6 +11,7 @@ pub table Chapter | title: Str                 | has_crowd: Bool {
   dead_end        | "A dead end"               | true
   circle          | "A closed circle"          | true
   jump            | "The random jump"          | true
+  farm            | "One against a dozen"      | true
 }
 
 pub fn Chapter.number(self) -> Int { Int(self) + 1 }
@@ -24,12 +25,13 @@ pub fn Chapter.opening(self) -> Experiment {
 
     // The crowd begins in the traps, so that the reader sees it escape.
     :jump => Experiment(saltby.with_both_traps).skipped_ahead().rewired(saltby.rescued)
+    :farm => Experiment(saltby.with_farm)
   }
 }
 
 // The page whose score is open as a chapter begins.
 pub table subject(chapter: Chapter) -> Site? {
-  :receipts => :coupons
-  :dead_end => :tides
-  else      => none
+  :receipts or :farm => :coupons
+  :dead_end          => :tides
+  else               => none
 }

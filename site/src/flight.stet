@@ -15,7 +15,7 @@ pub fn progress(wanderer: Wanderer, elapsed: F64) -> F64 {
 
 pub fn position(wanderer: Wanderer, elapsed: F64) -> Point {
   t = progress(wanderer, elapsed)
-  road = bowed(center(wanderer.from.site), center(wanderer.to.site))
+  road = bowed(page_of(wanderer.from), page_of(wanderer.to))
 
   // The seats' pull fades toward the middle of the trip, which funnels the dots onto the link.
   leaving = offset(wanderer.from).times((1.0 - t) * (1.0 - t) * (1.0 - t))
@@ -23,6 +23,18 @@ pub fn position(wanderer: Wanderer, elapsed: F64) -> Point {
   road.at(t).plus(leaving).plus(arriving)
 }
 
+fn page_of(seat: Seat) -> Point {
+  if seat.site == :farm {
+    geometry.farm_page(seat.number % seat.site.pages)
+  } else {
+    center(seat.site)
+  }
+}
+
 fn offset(seat: Seat) -> Point {
-  polar(crowd_radius(seat.number), F64(seat.number) * golden_angle)
+  place = seat.number / seat.site.pages
+
+  // The farm's pages are drawn at half the size.
+  scale = if seat.site == :farm { 0.5 } else { 1.0 }
+  polar(crowd_radius(place) * scale, F64(place) * golden_angle)
 }

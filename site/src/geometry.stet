@@ -1,5 +1,6 @@
 // Where things are on the map, in the units of its viewBox.
-import ./web { Link, Site, town }
+import math { tau }
+import ./web { Site }
 
 pub const width = 760.0
 pub const height = 700.0
@@ -40,12 +41,23 @@ pub table center(site: Site) -> Point {
   :farm       => Point { x: 350.0, y: 645.0 }
 }
 
-// How far a page's label is moved to the right, to keep it off the arrows.
-pub table label_shift(site: Site) -> F64 {
-  :gazette          => 48.0
-  :tavern           => 36.0
-  :bakery or :ferry => -22.0
-  else              => 0.0
+// The farm's pages fan out below the page that they link to.
+pub fn farm_page(number: Int) -> Point {
+  from_middle = F64(number) - F64(Site.farm.pages - 1) / 2.0
+  center(:coupons).plus(polar(center(:farm).y - center(:coupons).y, tau / 4.0 + 0.19 * from_middle))
+}
+
+// A label is just outside its crowd, on a side that's clear of Saltby's arrows.
+pub fn label_offset(site: Site, wanderers: Int) -> Point {
+  below = crowd_radius(wanderers) + 24.0
+  match site {
+    :museum | :lighthouse | :tides | :band => Point { x: 0.0, y: 12.0 - below }
+    :gazette => Point { x: 48.0, y: below }
+    :tavern => Point { x: 32.0, y: below }
+    :bakery | :ferry => Point { x: -26.0, y: below }
+    :farm => Point { x: 0.0, y: 44.0 }
+    else => Point { x: 0.0, y: below }
+  }
 }
 
 pub fn crowd_radius(wanderers: Int) -> F64 {
@@ -62,13 +74,10 @@ pub fn bowed(start: Point, end: Point) -> Curve {
   Curve { start, control: start.plus(gap.times(0.5)).plus(sideways.times(0.1)), end }
 }
 
-// A link's arrow runs between the edges of two crowds.
-pub fn arrow(link: Link, leaving: Int, arriving: Int) -> Curve {
-  whole = bowed(center(link.from), center(link.to))
-  span = whole.end.minus(whole.start).length()
-  from = (crowd_radius(leaving) + 3.0) / span
-  to = 1.0 - (crowd_radius(arriving) + 7.0) / span
-  Curve { start: whole.at(from), control: whole.blend(from, to), end: whole.at(to) }
+pub fn Curve.trimmed(self, at_start: F64, at_end: F64) -> Curve {
+  span = @end.minus(@start).length()
+  (from, to) = (at_start / span, 1.0 - at_end / span)
+  Curve { start: @at(from), control: @blend(from, to), end: @at(to) }
 }
 
 pub fn Curve.at(self, t: F64) -> Point { @blend(t, t) }

@@ -3,7 +3,7 @@ import ./chapters { Chapter }
 import ./essay
 import ./web { Percent }
 
-pub view JumpSlider(chapter: Chapter, least: Percent = 0, most: Percent = 100) {
+pub view JumpSlider(chapter: Chapter, most: Percent = 100) {
   live percent = essay.jump_percent_in(chapter)
 
   <label>
@@ -11,7 +11,7 @@ pub view JumpSlider(chapter: Chapter, least: Percent = 0, most: Percent = 100) {
     <input
       type="range"
       aria-label="Chance of a random jump"
-      min={least}
+      min="0"
       max={most}
       value={@percent}
       on.input={essay.set_jump_percent(chapter, value)}

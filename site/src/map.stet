@@ -5,26 +5,26 @@ import ./dots { Dots }
 import ./essay
 import ./geometry { badge_radius, center, crowd_radius }
 import ./portraits
-import ./web { Site, town }
+import ./web { Site }
 
 pub view WebMap() {
   <div class="map">
     <Dots/>
     <svg viewBox="0 0 {geometry.width} {geometry.height}" role="group" aria-label="Map of the web">
       <Arrows/>
-      for site in town { <Badge site={site}/> }
+      for site in essay.run.web.sites() { <Place site={site}/> }
     </svg>
   </div>
 }
 
-view Badge(site: Site) {
-  live radius = crowd_radius(essay.shown_at(site))
-  live label_y = if center(site).y < 200.0 { -@radius - 12.0 } else { @radius + 22.0 }
+view Place(site: Site) {
+  live points = essay.shown_at(site)
+  live label = geometry.label_offset(site, @points)
 
   <g
     class="site site-{site.name}"
     class.dead-end={essay.run.web.is_dead_end(site)}
-    transform="translate({center(site).x} {center(site).y})"
+    transform="translate({center(site).written()})"
     role="button"
     tabindex="0"
     aria-label="{site.title} on the map"
@@ -33,15 +33,26 @@ view Badge(site: Site) {
     on.keydown.enter={essay.choose(site)}
     on.keydown.space.prevent={essay.choose(site)}
   >
-    <circle class="reach" r="42"/>
-    <circle class="halo" r={@radius + 3.0}/>
-    <circle class="disc" r={badge_radius}/>
-    <g class="emblem" transform="translate(-11 -11)">
-      <Icon name={portraits.icon(site)} width="22" height="22"/>
-    </g>
-    <text x={geometry.label_shift(site)} style.translate="0 {@label_y}px">
+    if site == :farm { <FarmPages/> } else { <Badge site={site} points={@points}/> }
+    <text style.translate="{@label.x}px {@label.y}px">
       {site.title}
-      if essay.chapter.has_crowd { " " <tspan>"{essay.shown_at(site)}"</tspan> }
+      if essay.chapter.has_crowd { " " <tspan>"{@points}"</tspan> }
     </text>
   </g>
+}
+
+view Badge(site: Site, points: Int) {
+  <circle class="reach" r="42"/>
+  <circle class="halo" r={crowd_radius(points) + 3.0}/>
+  <circle class="disc" r={badge_radius}/>
+  <g class="emblem" transform="translate(-11 -11)">
+    <Icon name={portraits.icon(site)} width="22" height="22"/>
+  </g>
+}
+
+view FarmPages() {
+  for number in 0..Site.farm.pages {
+    at = geometry.farm_page(number).minus(center(:farm))
+    <rect class="disc" x={at.x - 6.0} y={at.y - 8.0} width="12" height="16" rx="3"/>
+  }
 }

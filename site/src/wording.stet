@@ -54,6 +54,7 @@ pub fn source_detail(source: Source, on: Web) -> Text {
   match source {
     :start | :jumps => ""
     :stuck => "no way out"
+    :link(:farm) => "all {Site.farm.pages} links"
     :link(site) if on.targets(site).size == 1 => "its only link"
     :link(site) => "1 of its {on.targets(site).size} links"
   }
