@@ -3,9 +3,11 @@ import ./farm
 import ./opening
 import ./stage { Stage }
 import ./traps
+import ./wiring
+import ./workshop { Workshop }
 
 view Page() {
-  <main>
+  <main on.keydown.escape={wiring.cancel()}>
     <article>
       <opening.Guess/>
       <opening.Walk/>
@@ -15,6 +17,7 @@ view Page() {
       <traps.Circle/>
       <traps.Jump/>
       <farm.Weighing/>
+      <Workshop/>
     </article>
     <Stage/>
     <Tooltips/>

@@ -11,8 +11,14 @@ marker { fill: var(--mist); }
 
 .lit .line { stroke: var(--moon); stroke-opacity: 0.85; marker-end: url(#lit-arrowhead); }
 .from-farm .line { marker-end: none; }
+.added .line { stroke: var(--calm); stroke-opacity: 0.9; }
+
+/* A wide, unseen stroke makes an arrow easy to hit. */
+.cutter { fill: none; stroke: transparent; stroke-width: 18; cursor: pointer; }
+.arrow:has(.cutter:hover) .line { stroke: var(--alarm); stroke-opacity: 1; stroke-dasharray: 7 5; }
 
 .severed { fill: none; stroke: var(--alarm); stroke-width: 1.3; stroke-linecap: round; }
 
+rect, text { pointer-events: none; }
 rect { fill: var(--moon); }
 text { fill: var(--night); font-size: 17px; font-weight: 700; text-anchor: middle; }

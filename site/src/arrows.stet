@@ -3,6 +3,7 @@ import ./essay
 import ./geometry { Curve, bowed, center }
 import ./saltby
 import ./web { Link, Site }
+import ./wiring
 
 pub view Arrows() {
   <Arrowhead id="arrowhead"/>
@@ -63,12 +64,19 @@ view Arrow(link: Link) {
   live tag_at = if link.from == :farm { farm_course(5).at(0.2) } else { @curve.at(0.45) }
   live is_lit = essay.marked == link.to
 
-  <g class="arrow from-{link.from.name} to-{link.to.name}" class.lit={@is_lit}>
+  <g
+    class="arrow from-{link.from.name} to-{link.to.name}"
+    class.lit={@is_lit}
+    class.added={wiring.is_allowed and not saltby.plain.links.has(link)}
+  >
     <title>"{link.from.title} links to {link.to.title}"</title>
     if link.from == :farm {
       for number in 0..link.from.pages { <path class="line" d={farm_course(number).path()}/> }
     } else {
       <path class="line" d={@curve.path()} stroke-width={1.6 + F64(min(@flow, 150)) / 50.0}/>
+    }
+    if wiring.is_allowed {
+      <path class="cutter" d={@curve.path()} on.click={essay.toggle_link(link)}/>
     }
     if @is_lit and essay.chapter.has_crowd {
       <g transform="translate({@tag_at.written()})">

@@ -1,7 +1,7 @@
 // The essay's chapters, and the experiment that each one opens with.
 import ./experiment { Experiment }
 import ./saltby
-import ./web { Site }
+import ./web { Site, Web }
 
 pub table Chapter | title: Str                 | has_crowd: Bool {
   guess           | "Which page matters most?" | false
@@ -12,11 +12,12 @@ pub table Chapter | title: Str                 | has_crowd: Bool {
   circle          | "A closed circle"          | true
   jump            | "The random jump"          | true
   farm            | "One against a dozen"      | true
+  workshop        | "Rewire it yourself"       | true
 }
 
 pub fn Chapter.number(self) -> Int { Int(self) + 1 }
 
-pub fn Chapter.opening(self) -> Experiment {
+pub fn Chapter.opening(self, own_web: Web = saltby.with_jumps) -> Experiment {
   match self {
     :guess | :walk | :crowd => Experiment(saltby.plain)
     :receipts => Experiment(saltby.plain).skipped_ahead()
@@ -26,6 +27,7 @@ pub fn Chapter.opening(self) -> Experiment {
     // The crowd begins in the traps, so that the reader sees it escape.
     :jump => Experiment(saltby.with_both_traps).skipped_ahead().rewired(saltby.rescued)
     :farm => Experiment(saltby.with_farm)
+    :workshop => Experiment(own_web).skipped_ahead()
   }
 }
 

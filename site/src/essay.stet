@@ -1,12 +1,15 @@
 // What the reader has done so far, and what's on the stage.
+import extra/undo
 import ./chapters { Chapter }
 import ./experiment { Experiment }
 import ./saltby
 import ./swarm { Swarm }
-import ./web { Percent, Site, Web }
+import ./web { Link, Percent, Site, Web }
+import ./wording
 
 const first_stop = Site.cat
 const trail_length = 5
+const invitation = "Change a link, and see what it’s worth."
 
 pub var chapter = Chapter.guess
 pub var run = Chapter.guess.opening()
@@ -27,11 +30,17 @@ pub var trips = 0
 // The last few pages that the lone wanderer visited.
 pub var trail: List<Site> = [first_stop]
 
+// The web that the reader has made, which is kept while other chapters have the stage.
+pub var own_web = saltby.with_jumps
+pub var edits = undo.History<List<Link>>.new()
+pub var notice: Text = invitation
+
 pub live scores = @run.scores()
 pub live marked = if @chapter.has_crowd { @opened } else { @guess }
 
 // The first clicks are slow enough to follow, and a crowd with far to go is then hurried along.
 pub live pace = match @run.clicks {
+  _ if @chapter == :workshop and @run.status == :settling => 650ms
   some(clicks) if @run.status != :settled => Duration.from_ms(max(1500 - 110 * clicks, 650))
   else => 1500ms
 }
@@ -49,7 +58,7 @@ pub fn enter(next: Chapter) {
 
   @chapter = next
   @opened = chapters.subject(next)
-  show(next.opening())
+  show(next.opening(own_web: @own_web))
 }
 
 // Picking a page makes a guess, until there are scores to open.
@@ -77,6 +86,7 @@ pub fn skip_ahead() { show(@run.skipped_ahead()) }
 pub fn start_over() { show(Experiment(@run.web)) }
 
 pub fn jump_percent_in(place: Chapter) -> Percent {
+  if place == :workshop { return @own_web.jump_percent }
   if place == @chapter { @run.web.jump_percent } else { saltby.usual_jump_percent }
 }
 
@@ -86,7 +96,44 @@ pub fn set_jump_percent(place: Chapter, jump_percent: Percent) {
   rewire(Web { ..@run.web, jump_percent })
 }
 
+pub fn add_link(link: Link) {
+  if @own_web.links.has(link) {
+    @notice = "The {link.from.title} already links to the {link.to.title}."
+  } else {
+    toggle_link(link)
+  }
+}
+
+pub fn toggle_link(link: Link) {
+  enter(:workshop)
+  before = @run.skipped_ahead()
+  @edits.record(@own_web.links)
+  rewire(@own_web.toggled(link))
+  @opened = link.to
+  @notice = wording.effect_of(link, before, @run.skipped_ahead())
+}
+
+pub fn undo_edit() {
+  enter(:workshop)
+  var links = copy @own_web.links
+  @edits.undo(edit links)
+  rewire(Web { ..@own_web, links })
+  @notice = "Your last change to the links is undone."
+}
+
+pub fn restore_links() {
+  enter(:workshop)
+  @edits.record(@own_web.links)
+  rewire(Web { ..@own_web, links: saltby.plain.links })
+  @notice = "Saltby’s links are as they were."
+}
+
 fn rewire(changed: Web) {
+  if @chapter == :workshop {
+    @own_web = changed
+    @notice = invitation
+  }
+
   @run = @run.rewired(changed)
   @dots.click(changed)
   take_note()
@@ -106,6 +153,7 @@ fn click() {
 
 fn show(take next: Experiment) {
   @run = next
+  @notice = invitation
   match @chapter {
     :guess => @dots.dismiss()
     :walk => {

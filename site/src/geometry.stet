@@ -6,6 +6,9 @@ pub const width = 760.0
 pub const height = 700.0
 pub const badge_radius = 20.0
 
+// How near a page's center a pointer has to be, however small its crowd.
+pub const reach = 42.0
+
 // The square of a crowd's radius grows by this for each wanderer, so its area shows its size.
 const room_per_wanderer = 7.5
 

@@ -13,6 +13,8 @@
 }
 
 .site { cursor: pointer; outline: none; }
+.editable { touch-action: none; }
+.editable .site { cursor: grab; }
 .reach { fill: transparent; }
 
 .halo {
@@ -31,6 +33,7 @@
 }
 
 .dead-end .halo { stroke: var(--alarm); stroke-opacity: 1; stroke-width: 2.5; }
+.aimed-at .halo { stroke: var(--calm); stroke-opacity: 1; stroke-width: 3; }
 .emblem { color: var(--moon); font-size: 22px; }
 .site:hover .disc { stroke: var(--moon); }
 .site:focus-visible .halo { stroke: var(--moon); stroke-opacity: 1; stroke-width: 3; }

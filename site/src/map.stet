@@ -6,12 +6,22 @@ import ./essay
 import ./geometry { badge_radius, center, crowd_radius }
 import ./portraits
 import ./web { Site }
+import ./wiring
 
 pub view WebMap() {
   <div class="map">
     <Dots/>
-    <svg viewBox="0 0 {geometry.width} {geometry.height}" role="group" aria-label="Map of the web">
+    <svg
+      viewBox="0 0 {geometry.width} {geometry.height}"
+      role="group"
+      aria-label="Map of the web"
+      class.editable={wiring.is_allowed}
+      on.pointermove={wiring.pull(event)}
+      on.pointerup={wiring.finish(event)}
+      on.pointercancel={wiring.cancel()}
+    >
       <Arrows/>
+      <wiring.LooseWire/>
       for site in essay.run.web.sites() { <Place site={site}/> }
     </svg>
   </div>
@@ -23,13 +33,16 @@ view Place(site: Site) {
 
   <g
     class="site site-{site.name}"
+    class.aimed-at={wiring.target == site}
     class.dead-end={essay.run.web.is_dead_end(site)}
     transform="translate({center(site).written()})"
     role="button"
     tabindex="0"
     aria-label="{site.title} on the map"
     aria-pressed={essay.marked == site}
-    on.click={essay.choose(site)}
+    on.pointerdown={wiring.begin(site, event)}
+    on.pointermove={}
+    on.click={wiring.click(site)}
     on.keydown.enter={essay.choose(site)}
     on.keydown.space.prevent={essay.choose(site)}
   >
@@ -42,7 +55,7 @@ view Place(site: Site) {
 }
 
 view Badge(site: Site, points: Int) {
-  <circle class="reach" r="42"/>
+  <circle class="reach" r={geometry.reach}/>
   <circle class="halo" r={crowd_radius(points) + 3.0}/>
   <circle class="disc" r={badge_radius}/>
   <g class="emblem" transform="translate(-11 -11)">

@@ -27,3 +27,10 @@ pub const with_farm = with_jumps.toggled(farm_link)
 fn leaves_circle(link: Link) -> Bool {
   link.from is :band | :tavern and link.to is not :band | :tavern
 }
+
+// The links that a web has gained or lost since it was Saltby's.
+pub fn changes(rewired: Web) -> List<Link> {
+  gained = rewired.links.filter(link => not plain.links.has(link))
+  lost = plain.links.filter(link => not rewired.links.has(link))
+  gained + lost
+}

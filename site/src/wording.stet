@@ -1,7 +1,7 @@
 // The sentences that depend on how an experiment is going.
 import ./experiment { Experiment, Status, Swing }
 import ./scores { Source }
-import ./web { Site, Web }
+import ./web { Link, Site, Web }
 
 pub table headline(status: Status) -> Str {
   :settling       => "Still settling"
@@ -58,4 +58,15 @@ pub fn source_detail(source: Source, on: Web) -> Text {
     :link(site) if on.targets(site).size == 1 => "its only link"
     :link(site) => "1 of its {on.targets(site).size} links"
   }
+}
+
+// What adding or cutting a link does to the page that it points to, in the long run.
+pub fn effect_of(link: Link, before: Experiment, after: Experiment) -> Text {
+  done = if after.web.links.has(link) { "Link added." } else { "Link cut." }
+  if after.status != :settled { return "{done} The shares will keep oscillating." }
+
+  (was, now) = (before.scores().of(link.to).points, after.scores().of(link.to).points)
+  outlook = "{done} The {link.to.title} will settle at {now.with_noun("point", "points")}"
+  if before.status != :settled { return "{outlook}." }
+  if now == was { "{outlook}, as before." } else { "{outlook}, instead of {was}." }
 }

@@ -1,0 +1,68 @@
+// Drawing a new link by dragging across the map.
+import ./essay
+import ./geometry { Point, center }
+import ./web { Link, Site, town }
+
+// `tip` is none until the pointer has left the page that it went down on.
+data Drag { pointer: Int, from: Site, tip: Point? = none }
+
+var drag: Drag? = none
+
+// The browser follows a drag with a click on the page where it began, which mustn't count.
+var is_click_spent = false
+
+pub live is_allowed = essay.chapter == :workshop
+pub live target = if @drag is some(held) and held.tip is some(tip) { site_at(tip) } else { none }
+
+task drop_on_leaving {
+  restart on @is_allowed
+
+  cancel()
+}
+
+pub fn begin(from: Site, event: PointerEvent) {
+  if @drag is some(held) and held.pointer != event.id { return }
+
+  @is_click_spent = false
+  if @is_allowed and event.button == 0 { @drag = Drag { pointer: event.id, from } }
+}
+
+// The event has to be the map's own, since its position is scaled by its element's width.
+pub fn pull(event: PointerEvent) {
+  held = @drag else return
+  tip = Point { x: event.x, y: event.y }.times(geometry.width / event.width)
+  if event.id != held.pointer or (held.tip is none and site_at(tip) == held.from) { return }
+
+  @drag = Drag { ..held, tip }
+  @is_click_spent = true
+}
+
+pub fn finish(event: PointerEvent) {
+  held = @drag else return
+  if event.id != held.pointer { return }
+
+  if @target is some(to) and to != held.from { essay.add_link(Link { from: held.from, to }) }
+  cancel()
+}
+
+pub fn cancel() { @drag = none }
+
+pub fn click(site: Site) {
+  if not @is_click_spent { essay.choose(site) }
+  @is_click_spent = false
+}
+
+fn site_at(point: Point) -> Site? {
+  town.first_where(site => {
+    reach = max(geometry.crowd_radius(essay.shown_at(site)), geometry.reach)
+    point.minus(center(site)).length() <= reach
+  })
+}
+
+pub view LooseWire() {
+  held = @drag else return
+  tip = held.tip else return
+  end = @target.map(site => center(site)) else tip
+
+  <path class="wire" d={geometry.bowed(center(held.from), end).path()}/>
+}

@@ -1,0 +1,118 @@
+import test_tabs { BrowserTab, css }
+import ./geometry { bowed, center }
+import ./reading { go_to, numbers, paused_at, points, receipt }
+
+with test_tabs
+
+const drawing = ".map > svg"
+
+fn point_to(tab: BrowserTab, site: Site) {
+  tab.point_at(css(drawing), center(site).x, center(site).y)
+}
+
+fn hold_wire(tab: BrowserTab, from: Site, to: Site) {
+  point_to(tab, from)
+  tab.pointer_down()
+  point_to(tab, to)
+}
+
+fn click_arrow(tab: BrowserTab, from: Site, to: Site) {
+  middle = bowed(center(from), center(to)).at(0.5)
+  tab.point_at(css(drawing), middle.x, middle.y)
+  tab.pointer_down()
+  tab.pointer_up()
+}
+
+fn pick(tab: BrowserTab, from: Site, to: Site) {
+  tab.type("Link from", from.title)
+  tab.type("Link to", to.title)
+}
+
+fn arrows(tab: BrowserTab) -> Int { tab.count(css(".arrow")) }
+
+test "dragging adds a link once, and opens the score that it feeds" {
+  tab = paused_at(:workshop)
+  hold_wire(tab, :gazette, :cat)
+  expect tab.count(css(".wire")) == 1
+  tab.pointer_up()
+  expect tab.count(css(".arrow.from-gazette.to-cat")) == 1
+
+  // The Gazette had 229.6, of which 85% now goes three ways.
+  expect receipt(tab)
+    == ["Gazette 1 of its 3 links 65", "Random jumps 12", "Forum 1 of its 3 links 11"]
+  expect tab.is_visible("Link added. The Cat Blog will settle at 91 points, instead of 23.")
+
+  hold_wire(tab, :gazette, :cat)
+  tab.pointer_up()
+  expect arrows(tab) == 23
+  expect tab.is_visible("The Gazette already links to the Cat Blog.")
+}
+
+test "a drag that's abandoned changes nothing" {
+  tab = paused_at(:workshop)
+  hold_wire(tab, :gazette, :cat)
+  match each(0..3) {
+    0 => tab.point_at(css(drawing), 240.0, 660.0)
+    1 => point_to(tab, :gazette)
+    else => tab.press("escape")
+  }
+
+  tab.pointer_up()
+  expect arrows(tab) == 22 and tab.count(css(".wire")) == 0
+  expect receipt(tab).is_empty()
+}
+
+test "a finger draws a link, unless it's interrupted" {
+  tab = paused_at(:workshop)
+  is_interrupted = each(false, true)
+  tab.finger_down(css(drawing), center(:gazette).x, center(:gazette).y)
+  tab.finger_move(css(drawing), center(:cat).x, center(:cat).y)
+  if is_interrupted { tab.cancel_touch() } else { tab.finger_up() }
+  expect arrows(tab) == (if is_interrupted { 22 } else { 23 })
+  expect tab.count(css(".wire")) == 0
+}
+
+test "the map can't be rewired in the earlier chapters" {
+  tab = paused_at(:receipts)
+  hold_wire(tab, :gazette, :cat)
+  tab.pointer_up()
+  click_arrow(tab, :gazette, :lighthouse)
+  expect arrows(tab) == 22 and tab.count(css(".severed")) == 0
+}
+
+test "clicking an arrow cuts it, and Undo brings it back" {
+  tab = paused_at(:workshop)
+  click_arrow(tab, :gazette, :lighthouse)
+  expect tab.count(css(".arrow.to-lighthouse")) == 0
+  expect tab.count(css(".receipt li")) == 1 and tab.count(css(".receipt li.jumps")) == 1
+  expect points(tab).sum() == 1000
+  tab.click("Undo")
+  tab.click("Skip ahead")
+  expect numbers(tab, ".score-lighthouse .points") == [110]
+  expect tab.is_disabled("Undo")
+}
+
+test "the picker adds and cuts, and refuses a link from a page to itself" {
+  tab = paused_at(:workshop)
+  pick(tab, :cat, :cat)
+  expect tab.is_disabled("Pick two different pages")
+  pick(tab, :cat, :museum)
+  tab.click("Add this link")
+  expect tab.count(css(".arrow.from-cat.to-museum")) == 1
+  tab.click("Cut this link")
+  expect arrows(tab) == 22 and tab.is_disabled("Restore Saltby’s links")
+}
+
+test "the reader's web waits for them, and restoring it can be undone" {
+  tab = paused_at(:workshop)
+  tab.click("Add this link")
+  tab.type(css("#chapter-workshop input"), "40")
+  go_to(tab, :crowd)
+  expect arrows(tab) == 22
+  go_to(tab, :workshop)
+  expect arrows(tab) == 23 and tab.value(css("#chapter-workshop input")) == "40"
+  tab.click("Restore Saltby’s links")
+  expect arrows(tab) == 22
+  tab.click("Undo")
+  expect arrows(tab) == 23
+}
