@@ -1,5 +1,6 @@
 // What the reader has done so far, and what's on the stage.
 import extra/undo
+import ./challenges { Challenge }
 import ./chapters { Chapter }
 import ./experiment { Experiment }
 import ./saltby
@@ -34,6 +35,7 @@ pub var trail: List<Site> = [first_stop]
 pub var own_web = saltby.with_jumps
 pub var edits = undo.History<List<Link>>.new()
 pub var notice: Text = invitation
+pub var solved = Set<Challenge>()
 
 pub live scores = @run.scores()
 pub live marked = if @chapter.has_crowd { @opened } else { @guess }
@@ -169,4 +171,9 @@ fn show(take next: Experiment) {
 fn take_note() {
   @trips += 1
   if @run.status == :settled { @is_answer_out = true }
+  if @chapter != :workshop { return }
+
+  for challenge in Challenge.all {
+    if challenge.is_met_by(@run) { @solved.add(challenge) }
+  }
 }

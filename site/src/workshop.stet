@@ -1,5 +1,6 @@
 // The chapter in which the reader rewires the web.
 import icons { Icon }
+import ./challenges { Challenge }
 import ./essay
 import ./jump_slider { JumpSlider }
 import ./saltby
@@ -31,7 +32,21 @@ pub view Workshop() {
         </button>
       </div>
     </div>
+    <Challenges/>
   </Passage>
+}
+
+view Challenges() {
+  <ul class="challenges" aria-label="Challenges">
+    for challenge in Challenge.all {
+      is_solved = essay.solved.has(challenge)
+      <li class.solved={is_solved}>
+        <Icon name={if is_solved { icons.circle_check_big } else { icons.circle_dashed }}/>
+        if is_solved { <span class="sr-only">"Solved: "</span> }
+        <span>{challenge.goal}</span>
+      </li>
+    }
+  </ul>
 }
 
 // Does what dragging and clicking on the map do, for a keyboard or a small screen.

@@ -116,3 +116,28 @@ test "the reader's web waits for them, and restoring it can be undone" {
   tab.click("Undo")
   expect arrows(tab) == 23
 }
+
+test "a challenge is ticked when the shares settle, and stays ticked" {
+  tab = paused_at(:workshop)
+  click_arrow(tab, :coupons, :gazette)
+  expect tab.count(css(".solved")) == 0
+  tab.click("Skip ahead")
+  tab.click("Undo")
+  expect tab.count(css(".solved")) == 1
+  expect tab.has_text(css(".solved"), "knock the Gazette")
+}
+
+test "a circle of the reader's own is never ranked either" {
+  tab = paused_at(:circle)
+  go_to(tab, :workshop)
+  expect tab.count(css(".solved")) == 0
+  for (from, to) in [(Site.coupons, Site.gazette), (Site.coupons, Site.cat)] {
+    pick(tab, from, to)
+    tab.click(css(".picker button"))
+  }
+
+  tab.type(css("#chapter-workshop input"), "0")
+  tab.click("Skip ahead")
+  expect tab.is_visible("The shares keep oscillating") and tab.count(css(".rank")) == 0
+  expect tab.has_text(css(".solved"), "oscillate forever")
+}
