@@ -101,3 +101,17 @@ test "a score opens into its contributions, in the list and on the arrows" {
   toggle_score(tab, :lighthouse)
   expect receipt(tab).is_empty()
 }
+
+test "the chart, the bars and the circles are drawn from the scores" {
+  tab = paused_at(:crowd)
+  tab.click("One click")
+
+  // The Coupon Hut has gone from 83 to 305, which is the top, and the Cat Blog from 84 to 28.
+  expect tab.attribute(css(".course-coupons"), "d") == "M 0,72.8 33,0.0 h 0"
+  expect tab.attribute(css(".course-cat"), "d") == "M 0,72.5 33,90.8 h 0"
+  expect tab.attribute(css(".score-coupons .bar"), "style") == "width: 100%;"
+  expect (tab.attribute(css(".score-cat .bar"), "style") else "").starts_with("width: 9.18")
+
+  // That's 3 more than the root of 24² + 305 × 7.5.
+  expect (tab.attribute(css(".site-coupons .halo"), "r") else "").starts_with("56.5")
+}

@@ -4,6 +4,11 @@ import ./forecast
 import ./scores { Scores }
 import ./web { Site, Web, town }
 
+const longest_history = 61
+
+// No page's share can take longer to repeat than a ring through the whole town does.
+const longest_cycle = town.size
+
 // The page whose score swings widest, and how far.
 pub data Swing { site: Site, low: Int, high: Int }
 
@@ -15,6 +20,8 @@ pub type Experiment {
   pub readonly status: Status,
   // Skipping ahead loses count.
   pub readonly clicks: Int?,
+  // The scores after each of the latest clicks, oldest first.
+  pub readonly history: List<Scores>,
   ending: Crowd,
   // The scores keep their order until they settle, so that rows don't jump about.
   order: List<Site>,
@@ -31,10 +38,11 @@ fn starting(start: Crowd, on: Web) -> Experiment {
   status: Status = if ending.is_steady(on) {
     :settling
   } else {
-    :oscillating(widest_swing(ending, on))
+    :oscillating(widest_swing(one_cycle(ending, on)))
   }
 
-  Experiment { web: on, crowd: start, status, clicks: 0, ending, order: on.sites() }
+  history: List<Scores> = [Scores(start, on.sites())]
+  Experiment { web: on, crowd: start, status, clicks: 0, history, ending, order: on.sites() }
 }
 
 // The same crowd goes on in a changed web. It clicks once straight away, so that no score is
@@ -49,19 +57,24 @@ pub fn Experiment.rewired(self, changed: Web) -> Experiment {
 }
 
 pub fn Experiment.click(edit self) {
-  if @status == :settled { return }
+  if @status != :settled {
+    @crowd = @crowd.after_click(@web)
+    @clicks = @clicks.map(count => count + 1)
+  }
 
-  @crowd = @crowd.after_click(@web)
-  @clicks = @clicks.map(count => count + 1)
   if @status == :settling and @crowd.is_within(grains_per_point, @ending) { @settle() }
+
+  @history.push(@scores())
+  if @history.size > longest_history { @history.remove(0) }
 }
 
 pub fn Experiment.skipped_ahead(self) -> Experiment {
-  var later = copy self
-  if later.status == :settled { return later }
+  if @status == :settled { return self }
 
-  later.clicks = none
-  if later.status == :settling { later.settle() } else { later.crowd = @ending }
+  // The clicks that follow the leap give the history something to show.
+  var later = Experiment { ..self, crowd: @ending, clicks: none, history: [] }
+  for _ in 0..=longest_cycle { later.click() }
+
   later
 }
 
@@ -93,14 +106,17 @@ pub fn Experiment.is_tied(self, site: Site) -> Bool {
   town.any(other => other != site and @rank(other) == place)
 }
 
-fn widest_swing(start: Crowd, on: Web) -> Swing {
-  // No page's cycle can be longer than a ring through the whole town.
+fn one_cycle(start: Crowd, on: Web) -> List<Scores> {
   var cycle = List<Scores>(), moving = copy start
-  for _ in town {
+  for _ in 0..longest_cycle {
     cycle.push(Scores(moving, on.sites()))
     moving = moving.after_click(on)
   }
 
+  cycle
+}
+
+fn widest_swing(cycle: [Scores]) -> Swing {
   swings = town.map(site => {
     points = cycle.map(moment => moment.of(site).points).sorted()
     Swing { site, low: points[0], high: points[points.size - 1] }

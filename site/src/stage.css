@@ -3,8 +3,9 @@
   top: 0;
   display: grid;
   grid-template:
-    "caption panel" 4.6rem
+    "caption panel" 4.2rem
     "scene panel" minmax(0, 1fr)
+    "history panel" calc(clamp(2.5rem, 9vh, 6rem) + 1.4rem)
     "controls contents" 2.5rem
     / minmax(0, 1fr) clamp(15rem, 20vw, 21rem);
   gap: 0.5rem;
@@ -17,6 +18,7 @@
 .caption { grid-area: caption; padding: 0.6rem 0.75rem 0; }
 .caption p { margin: 0; color: var(--mist); font-size: 0.875rem; line-height: 1.35; }
 .caption strong { display: block; color: var(--moon); font-size: 1.1rem; }
+.history { grid-area: history; padding-inline: 0.75rem; }
 .controls { grid-area: controls; align-self: center; padding-inline: 0.75rem; }
 .contents { grid-area: contents; align-self: center; }
 .scene { grid-area: scene; display: grid; place-items: center; container-type: size; }

@@ -5,6 +5,7 @@ import ./map { WebMap }
 import ./playback { Playback, StatusLine }
 import ./scoreboard { Scoreboard }
 import ./scrolling { Contents }
+import ./timeline { Timeline }
 
 pub view Stage() {
   <section class="stage dark" aria-label="The web of Saltby">
@@ -19,6 +20,9 @@ pub view Stage() {
       }
     </div>
     <div class="scene"><WebMap/></div>
+    <div class="history">
+      if essay.chapter.has_crowd { <Timeline/> }
+    </div>
     <div class="controls">
       if essay.chapter != :guess { <Playback/> }
     </div>

@@ -25,9 +25,9 @@ test "a closed circle is said to oscillate, and is never ranked" {
   go_to(tab, :circle)
   expect tab.count(css(".rank")) == 0
   tab.click("Skip ahead")
-  expect points(tab) == [0, 0, 455, 0, 0, 0, 0, 0, 0, 0, 545, 0]
-  tab.click("One click")
   expect points(tab) == [0, 0, 545, 0, 0, 0, 0, 0, 0, 0, 455, 0]
+  tab.click("One click")
+  expect points(tab) == [0, 0, 455, 0, 0, 0, 0, 0, 0, 0, 545, 0]
   expect tab.count(css(".rank")) == 0
   expect tab.texts(css(".board-title")) == ["Ranking withheld"]
   expect tab.texts(css(".outcome > *")) == [
