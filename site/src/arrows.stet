@@ -76,7 +76,13 @@ view Arrow(link: Link) {
       <path class="line" d={@curve.path()} stroke-width={1.6 + F64(min(@flow, 150)) / 50.0}/>
     }
     if wiring.is_allowed {
-      <path class="cutter" d={@curve.path()} on.click={essay.toggle_link(link)}/>
+      // The workshop's link picker does this for a keyboard.
+      <path
+        class="cutter"
+        role="presentation"
+        d={@curve.path()}
+        on.click={essay.toggle_link(link)}
+      />
     }
     if @is_lit and essay.chapter.has_crowd {
       <g transform="translate({@tag_at.written()})">
