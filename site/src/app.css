@@ -1,7 +1,7 @@
-main {
+.spread {
   display: grid;
   grid-template-columns: clamp(21rem, 31vw, 34rem) minmax(0, 1fr);
   align-items: start;
 }
 
-article { padding-inline: clamp(1.25rem, 2.6vw, 3.5rem); }
+.story { padding-inline: clamp(1.25rem, 2.6vw, 3.5rem); }

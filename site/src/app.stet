@@ -1,4 +1,5 @@
 import widgets/tooltips { Tooltips }
+import ./closing { Closing }
 import ./farm
 import ./opening
 import ./stage { Stage }
@@ -8,18 +9,21 @@ import ./workshop { Workshop }
 
 view Page() {
   <main on.keydown.escape={wiring.cancel()}>
-    <article>
-      <opening.Guess/>
-      <opening.Walk/>
-      <opening.Release/>
-      <opening.Receipts/>
-      <traps.DeadEnd/>
-      <traps.Circle/>
-      <traps.Jump/>
-      <farm.Weighing/>
-      <Workshop/>
-    </article>
-    <Stage/>
+    <div class="spread">
+      <article class="story">
+        <opening.Guess/>
+        <opening.Walk/>
+        <opening.Release/>
+        <opening.Receipts/>
+        <traps.DeadEnd/>
+        <traps.Circle/>
+        <traps.Jump/>
+        <farm.Weighing/>
+        <Workshop/>
+      </article>
+      <Stage/>
+    </div>
+    <Closing/>
     <Tooltips/>
   </main>
 }

@@ -81,12 +81,23 @@ pub fn Experiment.skipped_ahead(self) -> Experiment {
 fn Experiment.settle(edit self) {
   require @status == :settling
 
+  @order = @final_order()
   @crowd = @ending
   @status = :settled
-  @order = @web.sites().sorted_by(site => (site == :farm, -@ending.at(site)))
 }
 
 pub fn Experiment.scores(self) -> Scores { Scores(@crowd, @order) }
+
+// The scores that this will settle on, if it ever does.
+pub fn Experiment.final_scores(self) -> Scores? {
+  claim (result is none) == (@status is :oscillating(_))
+
+  if @status is :oscillating(_) { none } else { Scores(@ending, @final_order()) }
+}
+
+fn Experiment.final_order(self) -> List<Site> {
+  @web.sites().sorted_by(site => (site == :farm, -@ending.at(site)))
+}
 
 // Pages whose shares are equal have the same rank. The farm has none, since it isn't one page.
 pub fn Experiment.rank(self, site: Site) -> Int? {

@@ -7,8 +7,9 @@ import ./scrolling { Passage }
 // The most that either side can weigh, which the farm does when half of all clicks are jumps.
 const heaviest = 125.0
 
-live usual = Chapter.farm.opening().skipped_ahead().scores()
-live settled = if essay.chapter == :farm { essay.run.skipped_ahead().scores() } else { @usual }
+live usual = Chapter.farm.opening()
+live weighed = if essay.chapter == :farm { essay.run } else { @usual }
+live settled = @weighed.final_scores() else panic("The farm's web has no closed circle.")
 live one_link = @settled.of(:lighthouse).from(:link(:gazette))
 live dozen_links = @settled.of(:coupons).from(:link(:farm))
 

@@ -140,4 +140,5 @@ test "a circle of the reader's own is never ranked either" {
   tab.click("Skip ahead")
   expect tab.is_visible("The shares keep oscillating") and tab.count(css(".rank")) == 0
   expect tab.has_text(css(".solved"), "oscillate forever")
+  expect tab.texts(css("tbody tr"))[0] == "Gazette 3 245 0 withheld 102 withheld"
 }
