@@ -17,6 +17,9 @@
   --jump: #62dcea;
   --alarm: #ff8d85;
   --calm: #8be0a4;
+
+  /* How high the stage is when it sits above the essay. */
+  --stacked-stage: 55svh;
 }
 
 body {

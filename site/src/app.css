@@ -5,3 +5,8 @@
 }
 
 .story { padding-inline: clamp(1.25rem, 2.6vw, 3.5rem); }
+
+@media (width < 1100px) and (orientation: portrait) {
+  .spread { display: flex; flex-direction: column; align-items: stretch; }
+  .story { max-width: 40rem; margin-inline: auto; }
+}

@@ -12,6 +12,13 @@ const first_stop = Site.cat
 const trail_length = 5
 const invitation = "Change a link, and see what it’s worth."
 
+// A small screen shows one of these at a time.
+pub table Pane | title: Str {
+  map          | "Map"
+  list         | "List"
+}
+
+pub var pane = Pane.map
 pub var chapter = Chapter.guess
 pub var run = Chapter.guess.opening()
 pub var is_playing = true
@@ -59,6 +66,7 @@ pub fn enter(next: Chapter) {
   if next == @chapter { return }
 
   @chapter = next
+  @pane = :map
   @opened = chapters.subject(next)
   show(next.opening(own_web: @own_web))
 }
@@ -67,6 +75,7 @@ pub fn enter(next: Chapter) {
 pub fn choose(site: Site) {
   if @chapter.has_crowd {
     @opened = if @opened == site { none } else { site }
+    if @opened is not none { @pane = :list }
   } else if not @is_answer_out {
     @guess = site
   }
@@ -75,6 +84,8 @@ pub fn choose(site: Site) {
 pub fn shown_at(site: Site) -> Int {
   if @chapter.has_crowd { @scores.of(site).points } else { 0 }
 }
+
+pub fn turn_to(next: Pane) { @pane = next }
 
 pub fn play_or_pause() { @is_playing = not @is_playing }
 
@@ -112,6 +123,7 @@ pub fn toggle_link(link: Link) {
   @edits.record(@own_web.links)
   rewire(@own_web.toggled(link))
   @opened = link.to
+  @pane = :map
   @notice = wording.effect_of(link, before, @run.skipped_ahead())
 }
 

@@ -8,6 +8,14 @@ pub view Scoreboard() {
   // The bars share a scale, which only stretches if one of them wouldn't fit.
   live scale = max(essay.scores.rows.map(row => row.points).max() else 0, 300)
 
+  task reveal_open_score {
+    run while essay.pane == :list
+    restart on essay.opened
+
+    await next_draw()
+    if essay.opened is some(site) { Window.scroll_into_view("row-{site.name}") }
+  }
+
   <h2>
     <span class="board-title">
       match essay.run.status {
@@ -29,7 +37,7 @@ fn percent(points: Int, scale: Int) -> F64 { 100.0 * F64(min(points, scale)) / F
 view Row(score: Score, scale: Int) {
   live is_open = essay.opened == score.site
 
-  <li class="score score-{score.site.name}" class.open={@is_open}>
+  <li id="row-{score.site.name}" class="score score-{score.site.name}" class.open={@is_open}>
     <button class="plain summary" aria-expanded={@is_open} on.click={essay.choose(score.site)}>
       <span class="place">
         if essay.run.rank(score.site) is some(rank) {

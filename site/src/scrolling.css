@@ -5,6 +5,7 @@
   gap: 1rem;
   min-height: 100svh;
   padding-block: 2rem;
+  outline: none;
   opacity: 0.45;
   transition: opacity 0.4s;
 }
@@ -35,3 +36,13 @@ nav button {
 
 nav button:hover { background: var(--night-line); }
 nav button[aria-current="true"] { background: var(--lantern); color: var(--night); font-weight: 700; }
+
+@media (width < 1100px) and (orientation: portrait) {
+  .passage {
+    justify-content: start;
+    gap: 0.75rem;
+    min-height: 60svh;
+    padding-block: 1.1rem 4rem;
+    scroll-margin-top: var(--stacked-stage);
+  }
+}

@@ -14,19 +14,27 @@ task follow_reader {
 // A chapter takes over when it's halfway up the part of the window that shows the essay.
 fn chapter_in_view() -> Chapter {
   (_, height) = Window.size()
-  line = F64(height) / 2.0
+  covered = if page.rect(".stage") is some(stage) and stage.x < 1.0 { stage.height } else { 0.0 }
+  line = (covered + F64(height)) / 2.0
   Chapter.all.last_where(
     chapter => page.rect("#chapter-{chapter.name}") is some(box) and box.y < line
   ) else :guess
 }
 
 fn go_to(chapter: Chapter) {
+  Window.focus("chapter-{chapter.name}")
   Window.scroll_to("chapter-{chapter.name}")
   essay.enter(chapter)
 }
 
 pub view Passage(chapter: Chapter, children: view()) {
-  <section id="chapter-{chapter.name}" class="passage" class.current={essay.chapter == chapter}>
+  <section
+    id="chapter-{chapter.name}"
+    tabindex="-1"
+    aria-label={chapter.title}
+    class="passage"
+    class.current={essay.chapter == chapter}
+  >
     if chapter != :guess {
       <p class="kicker">"{chapter.number()} of {Chapter.all.size}"</p>
       <h2>{chapter.title}</h2>

@@ -29,6 +29,7 @@
   flex-direction: column;
   padding: 0.5rem;
   overflow-y: auto;
+  scroll-padding-bottom: 2.75rem;
   border: 1px solid var(--night-line);
   border-radius: 0.8rem;
   background: var(--night-raised);
@@ -44,4 +45,31 @@
   font: 600 0.7rem var(--font-sans);
   letter-spacing: 0.07em;
   text-transform: uppercase;
+}
+
+.both-panes { display: contents; }
+.switcher { display: none; }
+
+/* Without room for both the map and the list, tabs choose between them. */
+@media (width < 1100px) {
+  .stage {
+    grid-template:
+      "caption caption" 3.3rem
+      "scene scene" minmax(0, 1fr)
+      "controls switcher" 2.5rem
+      / minmax(0, 1fr) auto;
+    gap: 0.2rem;
+    padding: 0.5rem 0.6rem 0.3rem;
+  }
+
+  .caption, .controls { padding: 0; }
+  .stage .caption :global(p) { font-size: 0.75rem; }
+  .stage .caption :global(strong) { font-size: 0.9rem; }
+  .switcher { grid-area: switcher; display: flex; margin: 0; border: 0; }
+  .panel { grid-area: scene; }
+  .history, .contents, .showing-map .panel, .showing-list .scene { display: none; }
+}
+
+@media (width < 1100px) and (orientation: portrait) {
+  .stage { z-index: 1; order: -1; height: var(--stacked-stage); }
 }

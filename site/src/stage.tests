@@ -1,0 +1,32 @@
+import test_tabs { css, open_tab }
+import ./chapters { Chapter }
+import ./reading { numbers, points, receipt }
+
+with test_tabs
+
+test "the Next buttons lead through every chapter, on a screen of any size" {
+  set_time_limit(120s)
+  (width, height) = each((360, 740), (820, 1180), (844, 390), (1440, 900))
+  tab = open_tab("/")
+  tab.resize(width, height)
+  for chapter in Chapter.all[1..] {
+    tab.press_in("Next: {chapter.title}", "enter")
+    expect tab.texts(css(".current h2")) == [chapter.title]
+    expect tab.is_focused(css(".current"))
+    expect not tab.bounding_box(css(".current h2")).overlaps(tab.bounding_box(css(".stage")))
+    expect not tab.overflows_horizontally(css("html"))
+  }
+}
+
+test "on a phone, tapping a page turns to its contributions" {
+  tab = reading.paused_at(:receipts)
+  tab.resize(390, 800)
+  tab.press_in("Next: Open a score", "enter")
+  expect points(tab).is_empty() and numbers(tab, ".site tspan").sum() == 1000
+  tab.tap("Cat Blog on the map")
+  expect receipt(tab) == ["Forum 1 of its 3 links 10"]
+  expect tab.bounding_box(css(".sum")).overlaps(tab.bounding_box(css(".panel")))
+  expect not tab.bounding_box(css(".sum")).overlaps(tab.bounding_box(css(".total")))
+  tab.tap("Map")
+  expect tab.is_visible("Cat Blog on the map")
+}
