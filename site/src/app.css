@@ -4,7 +4,7 @@
   align-items: start;
 }
 
-.story { padding-inline: clamp(1.25rem, 2.6vw, 3.5rem); }
+.story { padding: 0 clamp(1.25rem, 2.6vw, 3.5rem) 20svh; }
 
 @media (width < 1100px) and (orientation: portrait) {
   .spread { display: flex; flex-direction: column; align-items: stretch; }

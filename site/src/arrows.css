@@ -4,7 +4,7 @@ marker { fill: var(--mist); }
 .line {
   fill: none;
   stroke: #7f9ccb;
-  stroke-opacity: 0.55;
+  stroke-opacity: 0.7;
   marker-end: url(#arrowhead);
   transition: d 0.5s, stroke-width 0.5s;
 }

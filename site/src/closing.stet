@@ -92,7 +92,18 @@ view Comparison() {
   >
     view cell(outcome, field) {
       text = @table.cell_text(outcome, field)
-      if text.is_empty() { <span class="muted">"withheld"</span> } else { "{text}" }
+      if field is "title" | "links_in" { "{text}" } else { <Tally points={text.to_int()}/> }
     }
   </data_table.Table>
+}
+
+// A score, with a disc whose area is in proportion to it.
+view Tally(points: Int?) {
+  if points is some(score) {
+    <span class="tally">
+      "{score}" <span class="blot" style.width="{F64(score).sqrt()}px"></span>
+    </span>
+  } else {
+    <span class="muted">"withheld"</span>
+  }
 }

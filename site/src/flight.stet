@@ -10,6 +10,8 @@ const airborne = 0.5
 
 // How much of its trip a wanderer has made, when `elapsed` of the time between clicks has passed.
 pub fn progress(wanderer: Wanderer, elapsed: F64) -> F64 {
+  if wanderer.from == wanderer.to { return 1.0 }
+
   ((elapsed - wanderer.dawdle * (1.0 - airborne)) / airborne).clamp(0.0, 1.0)
 }
 

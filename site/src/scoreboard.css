@@ -19,7 +19,11 @@
   font-variant-numeric: tabular-nums;
 }
 
-.open, .summary:hover { border-radius: 0.5rem; background: var(--night-line); }
+@media (hover: hover) {
+  .summary:hover { background: #ffffff0d; }
+}
+
+.open { border-radius: 0.5rem; background: var(--night-line); }
 .place { color: var(--mist); }
 .points { color: var(--lantern); }
 

@@ -62,7 +62,8 @@ pub fn source_detail(source: Source, on: Web) -> Text {
 
 // What adding or cutting a link does to the page that it points to, in the long run.
 pub fn effect_of(link: Link, before: Experiment, after: Experiment) -> Text {
-  done = if after.web.links.has(link) { "Link added." } else { "Link cut." }
+  verb = if after.web.links.has(link) { "Added" } else { "Cut" }
+  done = "{verb} {link.from.title} → {link.to.title}."
   if after.status != :settled { return "{done} The shares will keep oscillating." }
 
   (was, now) = (before.scores().of(link.to).points, after.scores().of(link.to).points)

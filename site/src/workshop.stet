@@ -37,6 +37,7 @@ pub view Workshop() {
 }
 
 view Challenges() {
+  <p class="kicker">"Challenges: {essay.solved.size} of {Challenge.all.size} solved"</p>
   <ul class="challenges" aria-label="Challenges">
     for challenge in Challenge.all {
       is_solved = essay.solved.has(challenge)

@@ -40,7 +40,9 @@ test "dragging adds a link once, and opens the score that it feeds" {
   // The Gazette had 229.6, of which 85% now goes three ways.
   expect receipt(tab)
     == ["Gazette 1 of its 3 links 65", "Random jumps 12", "Forum 1 of its 3 links 11"]
-  expect tab.is_visible("Link added. The Cat Blog will settle at 91 points, instead of 23.")
+  expect tab.is_visible(
+    "Added Gazette → Cat Blog. The Cat Blog will settle at 91 points, instead of 23."
+  )
 
   hold_wire(tab, :gazette, :cat)
   tab.pointer_up()
@@ -86,6 +88,7 @@ test "clicking an arrow cuts it, and Undo brings it back" {
   expect tab.count(css(".arrow.to-lighthouse")) == 0
   expect tab.count(css(".receipt li")) == 1 and tab.count(css(".receipt li.jumps")) == 1
   expect points(tab).sum() == 1000
+  expect tab.has_text(css(".notice"), "Cut Gazette → Lighthouse.")
   tab.click("Undo")
   tab.click("Skip ahead")
   expect numbers(tab, ".score-lighthouse .points") == [110]
