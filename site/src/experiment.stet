@@ -9,7 +9,7 @@ const longest_history = 61
 // No page's share can take longer to repeat than a ring through the whole town does.
 const longest_cycle = town.size
 
-// The page whose score swings widest, and how far.
+// The page whose share moves most in a click, and how far its score swings.
 pub data Swing { site: Site, low: Int, high: Int }
 
 pub type Status = settling | settled | oscillating(Swing)
@@ -35,11 +35,7 @@ pub fn Experiment.new(on: Web) -> Experiment { starting(crowd.spread_evenly(on),
 
 fn starting(start: Crowd, on: Web) -> Experiment {
   ending = forecast.long_run(start, on)
-  status: Status = if ending.is_steady(on) {
-    :settling
-  } else {
-    :oscillating(widest_swing(one_cycle(ending, on)))
-  }
+  status: Status = if ending.is_steady(on) { :settling } else { :oscillating(swing_of(ending, on)) }
 
   history: List<Scores> = [Scores(start, on.sites())]
   Experiment { web: on, crowd: start, status, clicks: 0, history, ending, order: on.sites() }
@@ -117,21 +113,18 @@ pub fn Experiment.is_tied(self, site: Site) -> Bool {
   town.any(other => other != site and @rank(other) == place)
 }
 
-fn one_cycle(start: Crowd, on: Web) -> List<Scores> {
-  var cycle = List<Scores>(), moving = copy start
+fn swing_of(ending: Crowd, on: Web) -> Swing {
+  // The page is chosen by its grains, since a small swing may not show in its points.
+  next = ending.after_click(on)
+  site = town.sorted_by(other => -(next.at(other) - ending.at(other)).abs())[0]
+
+  var swing = Swing { site, low: crowd.all_points, high: 0 }, moving = copy ending
   for _ in 0..longest_cycle {
-    cycle.push(Scores(moving, on.sites()))
+    points = Scores(moving, on.sites()).of(site).points
+    swing.low = min(swing.low, points)
+    swing.high = max(swing.high, points)
     moving = moving.after_click(on)
   }
 
-  cycle
-}
-
-fn widest_swing(cycle: [Scores]) -> Swing {
-  swings = town.map(site => {
-    points = cycle.map(moment => moment.of(site).points).sorted()
-    Swing { site, low: points[0], high: points[points.size - 1] }
-  })
-
-  swings.sorted_by(swing => swing.low - swing.high)[0]
+  swing
 }

@@ -54,3 +54,9 @@ test "the verdict agrees with what more clicks really do" (sample: AnyWeb) {
 
   expect has_moved == (run.rank(:gazette) is none)
 }
+
+test "a swing of less than a point is put down to a page that really swings" {
+  nearly_even = crowd.placed([:band, :tavern], [5001, 4999])
+  run = starting(nearly_even, saltby.with_circle)
+  expect run.status == :oscillating(Swing { site: :band, low: 500, high: 500 })
+}

@@ -30,3 +30,16 @@ test "on a phone, tapping a page turns to its contributions" {
   tab.tap("Map")
   expect tab.is_visible("Cat Blog on the map")
 }
+
+test "whatever the reader does, the figures on the stage add up" {
+  set_time_limit(120s)
+  tab = reading.paused_at(each(:circle, :workshop))
+  always(
+    () => {
+      shown = points(tab)
+      is_whole = shown.is_empty() or shown.sum() == 1000
+      is_whole and numbers(tab, ".part").sum() == numbers(tab, ".open .points").sum()
+    },
+    () => tab.run_random_steps(40),
+  )
+}

@@ -67,7 +67,7 @@ pub fn effect_of(link: Link, before: Experiment, after: Experiment) -> Text {
   if after.status != :settled { return "{done} The shares will keep oscillating." }
 
   (was, now) = (before.scores().of(link.to).points, after.scores().of(link.to).points)
-  outlook = "{done} The {link.to.title} will settle at {now.with_noun("point", "points")}"
+  outlook = "{done} The {link.to.title} will settle at {now}"
   if before.status != :settled { return "{outlook}." }
   if now == was { "{outlook}, as before." } else { "{outlook}, instead of {was}." }
 }

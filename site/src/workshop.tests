@@ -40,9 +40,7 @@ test "dragging adds a link once, and opens the score that it feeds" {
   // The Gazette had 229.6, of which 85% now goes three ways.
   expect receipt(tab)
     == ["Gazette 1 of its 3 links 65", "Random jumps 12", "Forum 1 of its 3 links 11"]
-  expect tab.is_visible(
-    "Added Gazette → Cat Blog. The Cat Blog will settle at 91 points, instead of 23."
-  )
+  expect tab.is_visible("Added Gazette → Cat Blog. The Cat Blog will settle at 91, instead of 23.")
 
   hold_wire(tab, :gazette, :cat)
   tab.pointer_up()
@@ -144,4 +142,12 @@ test "a circle of the reader's own is never ranked either" {
   expect tab.is_visible("The shares keep oscillating") and tab.count(css(".rank")) == 0
   expect tab.has_text(css(".solved"), "oscillate forever")
   expect tab.texts(css("tbody tr"))[0] == "Gazette 3 245 0 withheld 102 withheld"
+}
+
+test "a control that's used before its chapter has the stage takes the stage" {
+  tab = paused_at(:farm)
+  tab.scroll_by(css("#chapter-farm h2"), 0.0, 385.0)
+  expect tab.texts(css(".current h2")) == ["One against a dozen"]
+  tab.click("Add this link")
+  expect arrows(tab) == 23 and tab.count(css(".site-farm")) == 0
 }
