@@ -14,11 +14,8 @@
   margin-bottom: 1rem;
 }
 
-.comparison {
-  --background: var(--paper);
-  --card: var(--paper);
-  font: 0.9rem var(--font-sans);
-}
+.comparison { font: 0.9rem var(--font-sans); }
+.comparison :global(:is(table, tr, th, td)) { background-color: var(--paper); }
 
 .tally { display: inline-grid; grid-template-columns: auto 2rem; gap: 0.4rem; place-items: center; }
 .blot { aspect-ratio: 1; margin-block: -0.5rem; border-radius: 50%; background: #e9a23b; }

@@ -5,3 +5,6 @@ canvas {
   height: 100%;
   pointer-events: none;
 }
+
+/* A crowd passes behind the pages, but one wanderer would be lost there. */
+.lone { z-index: 1; }

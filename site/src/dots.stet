@@ -16,6 +16,7 @@ pub view Dots() {
   <canvas
     width="{geometry.width * sharpness}"
     height="{geometry.height * sharpness}"
+    class.lone={essay.chapter == :walk}
     aria-hidden="true"
     on.mount={await animate(element)}
   ></canvas>
