@@ -40,6 +40,7 @@ These hold for every web, for calls that return. That the code never panics is o
 ## What's only tested
 
 - That the chances of following a link or jumping are right, and so the scores and the ranks themselves.
+- That every page is among the scores, within a point of its exact share.
 - That each contribution is credited to the right source, and is within two points of the exact flow.
 - That the forecast, which uses floating point, is where the crowd really ends up, and that every web with jumps settles.
 - All that's drawn and said: the list, the receipts, the map, the chart, the table and the oscillation notice.

@@ -9,6 +9,8 @@ test "one good link outweighs a dozen poor ones, until jumps are common" {
 
   // The farm gets half of the 150 jumps, and passes on 85% of those.
   expect numbers(tab, ".pan b") == [64, 98]
+  expect tab.attribute(css(".pan:nth-child(1) .weight"), "style") == "width: 51.2%;"
+  expect tab.attribute(css(".pan:nth-child(2) .weight"), "style") == "width: 78.4%;"
   expect tab.is_visible("Once settled, the one link wins.")
   expect receipt(tab)[0] == "Link Farm all 12 links 64"
 

@@ -55,3 +55,16 @@ test "the slider's two ends do what the footnote says" {
   tab.type(css(slider), "0")
   expect tab.texts(css(".board-title")) == ["Ranking withheld"]
 }
+
+test "the dots and their ticks are where the crowd is" {
+  tab = paused_at(:dead_end)
+  tab.click("Skip ahead")
+  wait(3s)
+  expect tab.attribute(css(".score-tides .tick"), "style") == "left: 100%;"
+  expect tab.attribute(css(".score-gazette .tick"), "style") == "left: 0%;"
+
+  // These are the first seats at the Tide Table and at the Gazette.
+  zoom = tab.bounding_box(css("canvas")).width / 760.0
+  expect tab.color_at(css("canvas"), 489.0 * zoom, 125.0 * zoom).a == 255
+  expect tab.color_at(css("canvas"), 449.0 * zoom, 315.0 * zoom).a == 0
+}
