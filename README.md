@@ -33,7 +33,7 @@ These hold for every web, for calls that return. That the code never panics is o
 
 - Every set of scores totals 1000, and rounding never puts a smaller crowd ahead of a larger one.
 - Every score equals the sum of its contributions, and none of those is negative.
-- A click neither loses nor invents any of the crowd, and nobody follows a link that isn't there.
+- A click neither loses nor invents any of the crowd, and nobody follows a link that isn't there. Looking a link up is only tested.
 - A page has a rank only if one more click would move no share by over a thousandth of a point.
 - An experiment is called oscillating just when its forecast crowd fails that check. It then has no ranks and no final scores, and keeps its pages in their fixed order.
 
