@@ -1,7 +1,9 @@
 // Where the crowd is expected to be, with luck left out. It's counted in whole grains, a million
 // to a point, so that none of it can leak away.
 import ./rounding { apportion }
-import ./web { Site, Way, Web }
+import ./web { Chance, Site, Way, Web }
+
+part proofs/crowd
 
 pub const all_points = 1000
 pub const grains_per_point = 1_000_000
@@ -19,6 +21,8 @@ pub type Crowd { pub readonly moves: List<Move> }
 
 // `weights` has one for each of `sites`.
 pub fn placed(sites: [Site], weights: [Int]) -> Crowd {
+  claim every move in result.moves { move.way == :start and sites.has(move.to) }
+
   parts = apportion(all_grains, weights)
   var moves = List<Move>()
   for i, grains in parts {
@@ -28,28 +32,50 @@ pub fn placed(sites: [Site], weights: [Int]) -> Crowd {
   Crowd { moves }
 }
 
-pub fn spread_evenly(web: Web) -> Crowd { placed(web.sites(), web.sites().map(site => site.pages)) }
+pub fn spread_evenly(web: Web) -> Crowd {
+  claim result.fits(web)
+
+  placed(web.sites(), web.sites().map(site => site.pages))
+}
+
+// Nobody is on a page that the web doesn't have, or came by a link that it doesn't have.
+pub spec fn Crowd.fits(self, web: Web) -> Bool { @is_inside(web) and @kept_to_links(web) }
+
+pub spec fn Crowd.is_inside(self, web: Web) -> Bool {
+  web.includes(:farm) or arriving(@moves, :farm) == 0
+}
+
+pub spec fn Crowd.kept_to_links(self, web: Web) -> Bool {
+  every move in @moves { move.way != :link or web.has_link(move.from, move.to) }
+}
 
 pub fn Crowd.at(self, site: Site) -> Int {
-  claim result == arriving(@moves, site)
+  claim result == arriving(@moves, site) and 0 <= result <= all_grains
 
   @moves.sum(move => if move.to == site { move.grains } else { 0 })
 }
 
-spec fn arriving(moves: [Move], site: Site) -> Int {
+pub spec fn arriving(moves: [Move], site: Site) -> Int {
   moves.sum(move => if move.to == site { move.grains } else { 0 })
 }
 
-proof fn each_move_arrives_once(moves: [Move]) {
-  claim Site.all.sum(site => arriving(moves, site)) == moves.sum(move => move.grains)
+// The grains that went from one page to another in one way.
+pub spec fn flow(moves: [Move], from: Site, to: Site, way: Way) -> Int {
+  moves.sum(move => if (move.from, move.to, move.way) == (from, to, way) { move.grains } else { 0 })
+}
 
-  sum_by_rows_or_columns(
-    Site.all,
-    moves,
-    (site, move) => if move.to == site { move.grains } else { 0 },
-    site => arriving(moves, site),
-    move => move.grains,
-  )
+// Whether `sent` is less than a grain away from that chance of `present`.
+pub spec fn is_fair_part(sent: Int, present: Int, chance: Chance) -> Bool {
+  -chance.whole < sent * chance.whole - present * chance.parts < chance.whole
+}
+
+// Whether the readers who were at `from` divided as the wanderers' rule says, to within a grain.
+pub spec fn divides_fairly(moves: [Move], web: Web, from: Site, present: Int) -> Bool {
+  every to: Site {
+    every way: Way {
+      is_fair_part(flow(moves, from, to, way), present, web.chance(from, to, way))
+    }
+  }
 }
 
 // Where the crowd is once everyone has clicked once more.
@@ -58,11 +84,31 @@ pub fn Crowd.after_click(self, web: Web) -> Crowd {
     if move.way == :link { web.has_link(move.from, move.to) }
   }
 
+  claim if @is_inside(web) { result.is_inside(web) }
+
+  claim every from: Site {
+    divides_fairly(result.moves, web, from, arriving(@moves, from))
+  }
+
   var moves = List<Move>()
   for done, from in Site.all {
     invariant moves.sum(move => move.grains) == Site.all[..done].sum(site => arriving(@moves, site))
+    invariant if @is_inside(web) { web.includes(:farm) or arriving(moves, :farm) == 0 }
+    invariant every move in moves { Int(move.from) < done }
+    invariant every sender: Site {
+      if Int(sender) < done { divides_fairly(moves, web, sender, arriving(@moves, sender)) }
+    }
 
-    moves.append(departures(web, from, @at(from)))
+    leaving = departures(web, from, @at(from))
+    prove every sender: Site {
+      if Int(sender) <= done {
+        divides_fairly(moves + leaving, web, sender, arriving(@moves, sender))
+      }
+    } by {
+      others_make_no_difference(moves, leaving, web, sender, arriving(@moves, sender))
+    }
+
+    moves.append(leaving)
   }
 
   proof each_move_arrives_once(@moves)
@@ -75,17 +121,52 @@ fn departures(web: Web, from: Site, present: Int) -> List<Move> {
     if move.way == :link { web.has_link(move.from, move.to) }
   }
 
+  claim every move in result { move.from == from }
+  claim if not web.includes(:farm) and (from != :farm or present == 0) {
+    arriving(result, :farm) == 0
+  }
+
+  claim divides_fairly(result, web, from, present)
+
   choices = web.choices(from)
   parts = apportion(present, choices.map(choice => choice.odds))
   var moves = List<Move>()
   for i, grains in parts {
+    invariant moves.size == i
+    invariant every j in 0..i {
+      moves[j] == Move { from, to: choices[j].to, way: choices[j].way, grains: parts[j] }
+    }
+
+    invariant every j in 0..i { flow(moves, from, choices[j].to, choices[j].way) == parts[j] }
+    invariant every to: Site {
+      every way: Way {
+        flow(moves, from, to, way) == 0
+          or any j in 0..i { choices[j].to == to and choices[j].way == way }
+      }
+    }
+
     moves.push(Move { from, to: choices[i].to, way: choices[i].way, grains })
+  }
+
+  spec all_odds = choices.sum(choice => choice.odds)
+  prove choices.map(choice => choice.odds).sum() == all_odds
+  prove every j in 0..choices.size {
+    is_fair_part(parts[j], present, web.chance(from, choices[j].to, choices[j].way))
+  } by {
+    same_chance_same_part(
+      parts[j],
+      present,
+      Chance { parts: choices[j].odds, whole: all_odds },
+      web.chance(from, choices[j].to, choices[j].way),
+    )
   }
 
   moves
 }
 
 pub fn Crowd.is_within(self, grains: Int, other: Crowd) -> Bool {
+  claim result == every site: Site { (@at(site) - other.at(site)).abs() <= grains }
+
   Site.all.all(site => (@at(site) - other.at(site)).abs() <= grains)
 }
 
