@@ -1,7 +1,7 @@
 // Where the crowd is expected to be, with luck left out. It's counted in whole grains, a million
 // to a point, so that none of it can leak away.
 import ./rounding { apportion }
-import ./web { Chance, Site, Way, Web }
+import ./web { Chance, Site, Way, Web, town }
 
 part proofs/crowd
 
@@ -76,6 +76,16 @@ pub spec fn divides_fairly(moves: [Move], web: Web, from: Site, present: Int) ->
       is_fair_part(flow(moves, from, to, way), present, web.chance(from, to, way))
     }
   }
+}
+
+// The web's pages hold the whole crowd, in whatever order they're listed.
+pub proof fn all_are_counted(of: Crowd, web: Web, sites: [Site]) {
+  require of.is_inside(web) and is_permutation(sites, web.sites())
+  claim sites.sum(site => arriving(of.moves, site)) == all_grains
+
+  each_move_arrives_once(of.moves)
+  prove Site.all == town + [Site.farm]
+  permutation_sum(sites, web.sites(), site => arriving(of.moves, site))
 }
 
 // Where the crowd is once everyone has clicked once more.

@@ -30,14 +30,20 @@ pub type Experiment {
   claim if @status == :settled { identical(@crowd, @ending) }
   // Even the order gives no ranking away while the shares oscillate.
   claim if @status is :oscillating(_) { @order == @web.sites() }
+  // Every page of the web is among the scores, now and in the history, and nobody is anywhere else.
+  claim is_permutation(@order, @web.sites())
+  claim every moment in @history { moment.cover(@web) }
+  claim @crowd.is_inside(@web) and @ending.fits(@web)
 
 pub fn Experiment.new(on: Web) -> Experiment { starting(crowd.spread_evenly(on), on) }
 
 fn starting(start: Crowd, on: Web) -> Experiment {
+  proved require start.is_inside(on)
+
   ending = forecast.long_run(start, on)
   status: Status = if ending.is_steady(on) { :settling } else { :oscillating(swing_of(ending, on)) }
 
-  history: List<Scores> = [Scores(start, on.sites())]
+  history: List<Scores> = [scores_of(start, on, on.sites())]
   Experiment { web: on, crowd: start, status, clicks: 0, history, ending, order: on.sites() }
 }
 
@@ -82,13 +88,28 @@ fn Experiment.settle(edit self) {
   @status = :settled
 }
 
-pub fn Experiment.scores(self) -> Scores { Scores(@crowd, @order) }
+pub fn Experiment.scores(self) -> Scores {
+  claim result.cover(@web) and result.are_true_to(@crowd)
+  claim result.rows.map(row => row.site) == @order
+
+  scores_of(@crowd, @web, @order)
+}
+
+fn scores_of(of: Crowd, on: Web, order: [Site]) -> Scores {
+  proved require of.is_inside(on) and is_permutation(order, on.sites())
+  claim result.cover(on) and result.are_true_to(of)
+  claim result.rows.map(row => row.site) == order
+
+  proof crowd.all_are_counted(of, on, order)
+  Scores(of, order)
+}
 
 // The scores that this will settle on, if it ever does.
 pub fn Experiment.final_scores(self) -> Scores? {
   claim (result is none) == (@status is :oscillating(_))
+  claim if result is some(shares) { shares.cover(@web) and shares.are_true_to(@ending) }
 
-  if @status is :oscillating(_) { none } else { Scores(@ending, @final_order()) }
+  if @status is :oscillating(_) { none } else { scores_of(@ending, @web, @final_order()) }
 }
 
 fn Experiment.final_order(self) -> List<Site> {
@@ -114,13 +135,17 @@ pub fn Experiment.is_tied(self, site: Site) -> Bool {
 }
 
 fn swing_of(ending: Crowd, on: Web) -> Swing {
+  proved require ending.is_inside(on)
+
   // The page is chosen by its grains, since a small swing may not show in its points.
   next = ending.after_click(on)
   site = town.sorted_by(other => -(next.at(other) - ending.at(other)).abs())[0]
 
   var swing = Swing { site, low: crowd.all_points, high: 0 }, moving = copy ending
   for _ in 0..longest_cycle {
-    points = Scores(moving, on.sites()).of(site).points
+    invariant moving.is_inside(on)
+
+    points = scores_of(moving, on, on.sites()).of(site).points
     swing.low = min(swing.low, points)
     swing.high = max(swing.high, points)
     moving = moving.after_click(on)

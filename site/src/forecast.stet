@@ -12,14 +12,16 @@ type Chances = List<List<F64>>
 // The crowd after so many clicks that it's either steady, or going round a cycle for good. Floating
 // point only proposes where it is. The last click is a real one, so every share has its moves.
 pub fn long_run(start: Crowd, web: Web) -> Crowd {
+  claim result.fits(web)
+
   var chances = after_one_click(web)
   for _ in 0..doublings {
     chances = chances.map(row => normalized(carried(row, chances)))
   }
 
   shares = carried(Site.all.map(site => F64(start.at(site))), chances)
-  weights = shares.map(share => share.round().to_int_clamped(0, all_grains))
-  crowd.placed(Site.all, weights).after_click(web)
+  weights = web.sites().map(site => shares[Int(site)].round().to_int_clamped(0, all_grains))
+  crowd.placed(web.sites(), weights).after_click(web)
 }
 
 fn after_one_click(web: Web) -> Chances {
