@@ -51,6 +51,7 @@ pub spec fn Crowd.kept_to_links(self, web: Web) -> Bool {
 
 pub fn Crowd.at(self, site: Site) -> Int {
   claim result == arriving(@moves, site) and 0 <= result <= all_grains
+  claim never panics
 
   @moves.sum(move => if move.to == site { move.grains } else { 0 })
 }

@@ -1,6 +1,7 @@
 // One crowd's progress through a web, and whether there's a ranking to give yet.
-import ./crowd { Crowd, grains_per_point, negligible }
+import ./crowd { Crowd, arriving, grains_per_point, negligible }
 import ./forecast
+import ./ranking
 import ./scores { Scores }
 import ./web { Site, Web, town }
 
@@ -30,6 +31,8 @@ pub type Experiment {
   claim if @status == :settled { identical(@crowd, @ending) }
   // Even the order gives no ranking away while the shares oscillate.
   claim if @status is :oscillating(_) { @order == @web.sites() }
+  // A final ranking lists the largest share first, and the farm last.
+  claim if @status == :settled { is_in_order(@order, @crowd) }
   // Every page of the web is among the scores, now and in the history, and nobody is anywhere else.
   claim is_permutation(@order, @web.sites())
   claim every moment in @history { moment.cover(@web) }
@@ -113,7 +116,24 @@ pub fn Experiment.final_scores(self) -> Scores? {
 }
 
 fn Experiment.final_order(self) -> List<Site> {
-  @web.sites().sorted_by(site => (site == :farm, -@ending.at(site)))
+  claim is_permutation(result, @web.sites()) and is_in_order(result, @ending)
+
+  grains = Site.all.map(site => @ending.at(site))
+  prove every site: Site { grains[Int(site)] == arriving(@ending.moves, site) }
+  sites = @web.sites().sorted_by(site => (site == :farm, -grains[Int(site)]))
+  prove every i in 1..sites.size { sites[i] == :farm or sites[i - 1] != :farm }
+  prove every i in 1..sites.size {
+    sites[i] == :farm or grains[Int(sites[i - 1])] >= grains[Int(sites[i])]
+  }
+
+  sites
+}
+
+spec fn is_in_order(sites: [Site], of: Crowd) -> Bool {
+  every i in 1..sites.size {
+    (above, below) = (sites[i - 1], sites[i])
+    below == :farm or (above != :farm and arriving(of.moves, above) >= arriving(of.moves, below))
+  }
 }
 
 // Pages whose shares are equal have the same rank. The farm has none, since it isn't one page.
@@ -123,13 +143,39 @@ pub fn Experiment.rank(self, site: Site) -> Int? {
   // Nobody is given a ranking that another click would disturb.
   claim if result is not none { @crowd.is_steady(@web) }
 
+  // A page comes just after all those that are ahead of it.
+  claim if result is some(place) { place == ranking.place_of(@shares(), @crowd.at(site)) }
+
   if @status != :settled or site == :farm { return none }
 
-  share = @crowd.at(site)
-  1 + town.count(other => @crowd.at(other) > share + negligible)
+  ranking.rank_among(@shares(), @crowd.at(site))
+}
+
+fn Experiment.shares(self) -> List<Int> {
+  claim result == town.map(site => arriving(@crowd.moves, site))
+
+  town.map(site => @crowd.at(site))
+}
+
+pub proof fn ranks_are_fair(run: Experiment, a: Site, b: Site, rank_a: Int, rank_b: Int) {
+  require run.rank(a) == rank_a and run.rank(b) == rank_b
+
+  // No page is ranked behind one with a smaller share, and shares within a thousandth of a point
+  // tie.
+  claim if 1000 * (run.crowd.at(b) - run.crowd.at(a)) <= grains_per_point { rank_a <= rank_b }
+
+  // A lead of over twelve thousandths of a point always counts.
+  claim if 1000 * (run.crowd.at(a) - run.crowd.at(b)) > 12 * grains_per_point { rank_a < rank_b }
+  claim 1 <= rank_a <= 12
+
+  ranking.places_follow_shares(run.shares(), run.crowd.at(a), run.crowd.at(b))
 }
 
 pub fn Experiment.is_tied(self, site: Site) -> Bool {
+  claim result == any other: Site {
+    other != site and @rank(site) is not none and @rank(other) == @rank(site)
+  }
+
   place = @rank(site) else return false
   town.any(other => other != site and @rank(other) == place)
 }

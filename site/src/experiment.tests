@@ -60,3 +60,12 @@ test "a swing of less than a point is put down to a page that really swings" {
   run = starting(nearly_even, saltby.with_circle)
   expect run.status == :oscillating(Swing { site: :band, low: 500, high: 500 })
 }
+
+test "near ties that overlap are all one tie" {
+  // Jumps this common leave pages a few ten-thousandths of a point apart.
+  on = Web { ..saltby.plain, jump_percent: 99 }.toggled(Link { from: :band, to: :tavern })
+  run = Experiment(on).skipped_ahead()
+  expect 0 < run.crowd.at(:cat) - run.crowd.at(:bait) < 1000
+  expect run.rank(:cat) is not none and run.rank(:cat) == run.rank(:bait)
+  expect run.is_tied(:bait)
+}
