@@ -38,10 +38,17 @@ pub type Experiment {
   claim every moment in @history { moment.cover(@web) }
   claim @crowd.is_inside(@web) and @ending.fits(@web)
 
-pub fn Experiment.new(on: Web) -> Experiment { starting(crowd.spread_evenly(on), on) }
+pub fn Experiment.new(on: Web) -> Experiment {
+  claim result.web == on and identical(result.crowd, crowd.spread_evenly(on))
+  claim identical(result.ending, forecast.long_run(result.crowd, on))
+
+  starting(crowd.spread_evenly(on), on)
+}
 
 fn starting(start: Crowd, on: Web) -> Experiment {
   proved require start.is_inside(on)
+  claim identical(result.web, on) and identical(result.crowd, start) and result.status != :settled
+  claim identical(result.ending, forecast.long_run(start, on))
 
   ending = forecast.long_run(start, on)
   status: Status = if ending.is_steady(on) { :settling } else { :oscillating(swing_of(ending, on)) }
@@ -54,6 +61,11 @@ fn starting(start: Crowd, on: Web) -> Experiment {
 // explained by a link that has gone.
 pub fn Experiment.rewired(self, changed: Web) -> Experiment {
   require changed.sites() == @web.sites()
+  claim result.web == changed and result.crowd.kept_to_links(changed)
+
+  // The verdict is made afresh, from the crowd that's on the stage.
+  claim identical(result.ending, forecast.long_run(@crowd, changed))
+  claim result.has_come_to(@crowd.after_click(changed))
 
   var next = starting(@crowd, changed)
   if next.status == :settling { next.order = @order }
@@ -61,7 +73,26 @@ pub fn Experiment.rewired(self, changed: Web) -> Experiment {
   next
 }
 
+// The stage shows where a real click led. It only shows the forecast instead, and so a ranking,
+// once that click has come within a point of it on every page.
+spec fn Experiment.has_come_to(self, clicked: Crowd) -> Bool {
+  is_near = every site: Site {
+    (arriving(clicked.moves, site) - arriving(@ending.moves, site)).abs() <= grains_per_point
+  }
+
+  match @status {
+    :settled => is_near
+    :settling => not is_near and identical(@crowd, clicked)
+    :oscillating(_) => identical(@crowd, clicked)
+  }
+}
+
 pub fn Experiment.click(edit self) {
+  claim identical(@web, old @web) and identical(@ending, old @ending)
+  claim @crowd.kept_to_links(@web)
+  claim if old @status != :settling { @status == old @status }
+  claim if old @status != :settled { @has_come_to((old @crowd).after_click(@web)) }
+
   if @status != :settled {
     @crowd = @crowd.after_click(@web)
     @clicks = @clicks.map(count => count + 1)
@@ -74,11 +105,27 @@ pub fn Experiment.click(edit self) {
 }
 
 pub fn Experiment.skipped_ahead(self) -> Experiment {
+  claim identical(result.web, @web) and identical(result.ending, @ending)
+  claim result.crowd.kept_to_links(@web)
+
+  // Skipping ahead always gets to the verdict, and never changes it.
+  claim result.status == if @status is :oscillating(_) { @status } else { Status.settled }
+
   if @status == :settled { return self }
 
   // The clicks that follow the leap give the history something to show.
   var later = Experiment { ..self, crowd: @ending, clicks: none, history: [] }
-  for _ in 0..=longest_cycle { later.click() }
+  for done in 0..longest_cycle + 1 {
+    invariant identical(later.web, @web)
+      and identical(later.ending, @ending)
+      and later.crowd.kept_to_links(@web)
+    invariant if done == 0 { later.status == @status and identical(later.crowd, @ending) }
+    invariant if done > 0 {
+      later.status == if @status is :oscillating(_) { @status } else { Status.settled }
+    }
+
+    later.click()
+  }
 
   later
 }
