@@ -10,6 +10,10 @@ const longest_history = 61
 // No page's share can take longer to repeat than a ring through the whole town does.
 const longest_cycle = town.size
 
+// Its points are rounded with all the others', and rings of three, four and five take this long to
+// come round together.
+const longest_round = 60
+
 // The page whose share moves most in a click, and how far its score swings.
 pub data Swing { site: Site, low: Int, high: Int }
 
@@ -235,13 +239,14 @@ fn swing_of(ending: Crowd, on: Web) -> Swing {
   site = town.sorted_by(other => -(next.at(other) - ending.at(other)).abs())[0]
 
   var swing = Swing { site, low: crowd.all_points, high: 0 }, moving = copy ending
-  for _ in 0..longest_cycle {
+  for _ in 0..longest_round {
     invariant moving.is_inside(on)
 
     points = scores_of(moving, on, on.sites()).of(site).points
     swing.low = min(swing.low, points)
     swing.high = max(swing.high, points)
     moving = moving.after_click(on)
+    if moving.is_within(0, ending) { break }
   }
 
   swing
