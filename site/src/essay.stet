@@ -44,6 +44,9 @@ pub var edits = undo.History<List<Link>>.new()
 pub var notice: Text = invitation
 pub var solved = Set<Challenge>()
 
+// Edits are made to the reader's web, and the closing table reads their result from the stage.
+tested claim if @chapter == :workshop { @run.web == @own_web }
+
 pub live scores = @run.scores()
 pub live marked = if @chapter.has_crowd { @opened } else { @guess }
 

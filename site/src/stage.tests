@@ -1,4 +1,5 @@
 import test_tabs { css, open_tab }
+import ./agreement
 import ./chapters { Chapter }
 import ./reading { numbers, points, receipt }
 
@@ -31,14 +32,13 @@ test "on a phone, tapping a page turns to its contributions" {
   expect tab.is_visible("Cat Blog on the map")
 }
 
-test "whatever the reader does, the figures on the stage add up" {
-  set_time_limit(120s)
+test "whatever the reader does, the figures add up and agree, and only a settled web is ranked" {
+  set_time_limit(240s)
   tab = reading.paused_at(each(:circle, :workshop))
   always(
     () => {
-      shown = points(tab)
-      is_whole = shown.is_empty() or shown.sum() == 1000
-      is_whole and numbers(tab, ".part").sum() == numbers(tab, ".open .points").sum()
+      agreement.expect_agreement(tab)
+      true
     },
     () => tab.run_random_steps(40),
   )

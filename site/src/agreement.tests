@@ -1,0 +1,164 @@
+// The list, the map, the receipt, the status line and the closing table all tell one story.
+import test_tabs { BrowserTab, css }
+import ./chapters
+import ./experiment { Experiment }
+import ./reading { go_to, numbers, paused_at, points }
+import ./saltby
+import ./web { Link, Site, Web, town }
+
+with test_tabs
+
+const table_width = 7
+
+// The closing table's column for the closed circle, and for the reader's own web.
+const circle_column = 4
+const own_column = 6
+
+// Expects all that has to be true of any screen that's wide enough for the map and the list.
+pub fn expect_agreement(tab: BrowserTab) {
+  cells = table_cells(tab)
+  expect cells.size == 12 * table_width
+  for place in 2..table_width {
+    figures = column_of(cells, place)
+    is_withheld = figures.all(figure => figure == "withheld")
+    expect is_withheld
+      or figures.sum(figure => figure.to_int() else panic("It's partly withheld.")) == 1000
+    if place != own_column { expect is_withheld == (place == circle_column) }
+  }
+
+  [headline, explanation] = tab.texts(css(".outcome > *")) else {
+    expect tab.count(css(".points, .rank, .site tspan, .board-title")) == 0
+    return
+  }
+
+  (names, figures) = (tab.texts(css(".score .name")), tab.texts(css(".score .points")))
+  rows = paired(names, figures).sorted()
+  expect points(tab).sum() == 1000 and numbers(tab, ".total strong") == [1000]
+  expect tab.texts(css(".site")).sorted() == rows
+  expect_receipt_agrees(tab)
+
+  (is_settled, is_oscillating) = (headline == "Settled", headline == "The shares keep oscillating")
+  expect tab.texts(css(".board-title")) == [board_title(headline)]
+  expect tab.count(css(".rank")) == if is_settled { 12 } else { 0 }
+  expect explanation.contains("This is the final ranking.") == is_settled
+  if is_oscillating { expect names == town.map(site => "{site.title}") }
+
+  if tab.count(css("#chapter-workshop.current")) == 1 {
+    expect column_of(cells, own_column).has("withheld") == is_oscillating
+    if is_settled { expect own_outcome(cells) == rows }
+  }
+}
+
+table board_title(headline: Str) -> Text {
+  "Settled"                     => "Final ranking"
+  "Still settling"              => "Shares so far"
+  "The shares keep oscillating" => "Ranking withheld"
+  else                          => panic("That isn't a known headline.")
+}
+
+fn expect_receipt_agrees(tab: BrowserTab) {
+  (opened, parts) = (numbers(tab, ".open .points"), numbers(tab, ".part"))
+  expect parts.sum() == opened.sum() and numbers(tab, ".sum strong") == opened
+
+  // Only a link's line in the receipt mentions one, and only a link has an arrow.
+  lines = reading.receipt(tab)
+  var by_link = List<Int>()
+  for i, part in parts {
+    if part > 0 and lines[i].contains(" link") { by_link.push(part) }
+  }
+
+  expect numbers(tab, ".arrow text").filter(flow => flow > 0).sorted() == by_link.sorted()
+}
+
+fn table_cells(tab: BrowserTab) -> List<Text> { tab.texts(css("tbody tr > *")) }
+
+fn column_of(cells: [Text], place: Int) -> List<Text> {
+  List.filled_by(12, row => cells[row * table_width + place])
+}
+
+fn own_outcome(cells: [Text]) -> List<Text> {
+  paired(column_of(cells, 0), column_of(cells, own_column)).sorted()
+}
+
+fn listed(tab: BrowserTab) -> List<Text> {
+  paired(tab.texts(css(".score .name")), tab.texts(css(".score .points")))
+}
+
+fn paired(names: [Text], figures: [Text]) -> List<Text> {
+  List.filled_by(names.size, i => "{names[i]} {figures[i]}")
+}
+
+type Step = click | skip_ahead | start_over | toggle(Site, Site) | jumps(Int)
+
+test "through every change of verdict, the page shows what the rules work out" {
+  set_time_limit(120s)
+  steps: List<Step> = [
+    :jumps(0), :click, :skip_ahead,
+    // The Coupon Hut becomes a dead end, and then closes a circle with the Cat Blog.
+    :toggle(:coupons, :gazette), :click, :toggle(:coupons, :cat), :click, :skip_ahead, :click,
+    :start_over, :click, :jumps(1), :skip_ahead, :jumps(0), :toggle(:cat, :forum), :skip_ahead,
+  ]
+  tab = paused_at(:workshop)
+  var run = Experiment(saltby.with_jumps).skipped_ahead(), headlines = Set<Text>()
+  for step in steps {
+    run = after(step, tab, run)
+    expect_agreement(tab)
+    expect listed(tab) == run.scores().rows.map(row => "{row.site.title} {row.points}")
+    expect tab.texts(css(".rank")) == run.scores().rows.filter_map(row => rank_of(run, row.site))
+    expect own_outcome(table_cells(tab)) == promised(run)
+    headlines.add(tab.texts(css(".outcome strong"))[0])
+  }
+
+  expect headlines.size == 3
+}
+
+fn promised(run: Experiment) -> List<Text> {
+  shares = run.final_scores() else return town.map(site => "{site.title} withheld").sorted()
+  shares.rows.map(row => "{row.site.title} {row.points}").sorted()
+}
+
+fn rank_of(run: Experiment, site: Site) -> Text? {
+  rank = try run.rank(site)
+  if run.is_tied(site) { "={rank}" } else { "{rank}" }
+}
+
+// Takes a step on the page and in the rules.
+fn after(step: Step, tab: BrowserTab, take run: Experiment) -> Experiment {
+  match step {
+    :click => {
+      tab.click("One click")
+      run.click()
+      run
+    }
+    :skip_ahead => {
+      tab.click("Skip ahead")
+      run.skipped_ahead()
+    }
+    :start_over => {
+      tab.click("Spread the crowd out again")
+      Experiment(run.web)
+    }
+    :toggle(from, to) => {
+      tab.type("Link from", from.title)
+      tab.type("Link to", to.title)
+      tab.click(css(".picker button"))
+      run.rewired(run.web.toggled(Link { from, to }))
+    }
+    :jumps(jump_percent) => {
+      tab.type(css("#chapter-workshop input"), "{jump_percent}")
+      run.rewired(Web { ..run.web, jump_percent })
+    }
+  }
+}
+
+test "every chapter agrees with itself as it opens, and as its crowd moves" {
+  set_time_limit(120s)
+  tab = paused_at(:walk)
+  expect_agreement(tab)
+  for chapter in chapters.Chapter.all.filter(chapter => chapter.has_crowd) {
+    go_to(tab, chapter)
+    expect_agreement(tab)
+    tab.click("One click")
+    expect_agreement(tab)
+  }
+}
