@@ -95,6 +95,8 @@ pub fn Crowd.after_click(self, web: Web) -> Crowd {
     if move.way == :link { web.has_link(move.from, move.to) }
   }
 
+  claim never panics
+  claim terminates
   claim if @is_inside(web) { result.is_inside(web) }
 
   claim every from: Site {

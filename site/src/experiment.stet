@@ -143,6 +143,7 @@ fn Experiment.settle(edit self) {
 }
 
 pub fn Experiment.scores(self) -> Scores {
+  claim never panics
   claim result.cover(@web) and result.are_true_to(@crowd)
   claim result.rows.map(row => row.site) == @order
 
@@ -160,6 +161,7 @@ fn scores_of(of: Crowd, on: Web, order: [Site]) -> Scores {
 
 // The scores that this will settle on, if it ever does.
 pub fn Experiment.final_scores(self) -> Scores? {
+  claim never panics
   claim (result is none) == (@status is :oscillating(_))
   claim if result is some(shares) { shares.cover(@web) and shares.are_true_to(@ending) }
 
@@ -189,6 +191,7 @@ spec fn is_in_order(sites: [Site], of: Crowd) -> Bool {
 
 // Pages whose shares are equal have the same rank. The farm has none, since it isn't one page.
 pub fn Experiment.rank(self, site: Site) -> Int? {
+  claim never panics
   claim (result is not none) == (@status == :settled and site != :farm)
 
   // Nobody is given a ranking that another click would disturb.

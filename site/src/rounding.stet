@@ -1,8 +1,14 @@
 // Divides a whole number in proportion to some weights, with nothing lost or gained by rounding.
 
+// Two numbers of this size can be multiplied without overflow.
+const largest = 3_000_000_000
+
 // Every part is rounded down, and what's left over goes to those that lost most by it.
 pub fn apportion(total: Int, weights: [Int]) -> List<Int> {
   require total >= 0 and weights.sum() > 0 and weights.all(weight => weight >= 0)
+  require total <= largest and weights.sum() <= largest
+  claim never panics
+  claim terminates
   claim result.size == weights.size and result.sum() == total
   claim every part in result { part >= 0 }
 

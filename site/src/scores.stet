@@ -129,6 +129,7 @@ data Inflow { source: Source, grains: Int }
 
 // What arrived at a site with the last click, largest first.
 fn inflows(of: Crowd, site: Site) -> List<Inflow> {
+  claim never panics
   claim result.sum(inflow => inflow.grains) == arriving(of.moves, site)
   claim every inflow in result {
     inflow.grains == sent(of.moves, inflow.source, site) and inflow.grains >= 0
@@ -147,6 +148,11 @@ fn inflows(of: Crowd, site: Site) -> List<Inflow> {
       totals.has(source) == any earlier in of.moves[..done] { came_by(earlier, source, site) }
     }
 
+    prove of.moves == of.moves[..done + 1] + of.moves[done + 1..]
+    prove of.moves[..done + 1].sum(other => other.grains) <= all_grains
+    prove 0
+      <= sent(of.moves[..done], source_of(move), site)
+      <= of.moves[..done].sum(other => other.grains)
     if move.to == site { totals.get_or_insert(source_of(move), 0) += move.grains }
   }
 
@@ -191,6 +197,8 @@ fn itemize(score: Int, arrived: [Inflow]) -> List<Contribution> {
   proved require every inflow in arrived { inflow.grains >= 0 }
   proved require (score * grains_per_point - arrived.sum(inflow => inflow.grains)).abs()
     < grains_per_point
+  proved require arrived.sum(inflow => inflow.grains) <= all_grains
+  claim never panics
   claim result.sum(part => part.points) == score
   claim every part in result { part.points >= 0 }
   claim result.size == arrived.size

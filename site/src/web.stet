@@ -121,6 +121,8 @@ pub fn Web.toggled(self, link: Link) -> Web {
 
 // The dots, the scores and the forecast all take the wanderers' rule from here.
 pub fn Web.choices(self, from: Site) -> List<Choice> {
+  claim never panics
+  claim result.size <= 25 and result.sum(choice => choice.odds) <= 24 * 100 * 12
   claim any choice in result { choice.odds > 0 }
   claim every choice in result { choice.odds >= 0 }
   claim every choice in result {
