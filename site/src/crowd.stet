@@ -1,7 +1,7 @@
 // Where the crowd is expected to be, with luck left out. It's counted in whole grains, a million
 // to a point, so that none of it can leak away.
 import ./rounding { apportion }
-import ./web { Chance, Site, Way, Web, town }
+import ./web { Chance, Site, Way, Web }
 
 part proofs/crowd
 
@@ -85,7 +85,6 @@ pub proof fn all_are_counted(of: Crowd, web: Web, sites: [Site]) {
   claim sites.sum(site => arriving(of.moves, site)) == all_grains
 
   each_move_arrives_once(of.moves)
-  prove Site.all == town + [Site.farm]
   permutation_sum(sites, web.sites(), site => arriving(of.moves, site))
 }
 
@@ -99,6 +98,7 @@ pub fn Crowd.after_click(self, web: Web) -> Crowd {
   claim terminates
   claim if @is_inside(web) { result.is_inside(web) }
 
+  // Each page's readers divide as the wanderers' rule says.
   claim every from: Site {
     divides_fairly(result.moves, web, from, arriving(@moves, from))
   }
@@ -106,7 +106,6 @@ pub fn Crowd.after_click(self, web: Web) -> Crowd {
   var moves = List<Move>()
   for done, from in Site.all {
     invariant moves.sum(move => move.grains) == Site.all[..done].sum(site => arriving(@moves, site))
-    invariant if @is_inside(web) { web.includes(:farm) or arriving(moves, :farm) == 0 }
     invariant every move in moves { Int(move.from) < done }
     invariant every sender: Site {
       if Int(sender) < done { divides_fairly(moves, web, sender, arriving(@moves, sender)) }
@@ -146,10 +145,6 @@ fn departures(web: Web, from: Site, present: Int) -> List<Move> {
   var moves = List<Move>()
   for i, grains in parts {
     invariant moves.size == i
-    invariant every j in 0..i {
-      moves[j] == Move { from, to: choices[j].to, way: choices[j].way, grains: parts[j] }
-    }
-
     invariant every j in 0..i { flow(moves, from, choices[j].to, choices[j].way) == parts[j] }
     invariant every to: Site {
       every way: Way {
@@ -161,17 +156,8 @@ fn departures(web: Web, from: Site, present: Int) -> List<Move> {
     moves.push(Move { from, to: choices[i].to, way: choices[i].way, grains })
   }
 
-  spec all_odds = choices.sum(choice => choice.odds)
-  prove choices.map(choice => choice.odds).sum() == all_odds
   prove every j in 0..choices.size {
     is_fair_part(parts[j], present, web.chance(from, choices[j].to, choices[j].way))
-  } by {
-    same_chance_same_part(
-      parts[j],
-      present,
-      Chance { parts: choices[j].odds, whole: all_odds },
-      web.chance(from, choices[j].to, choices[j].way),
-    )
   }
 
   moves

@@ -1,8 +1,6 @@
 // Ranks shares, counting those that are nearly equal as tied.
 import ./crowd { negligible }
 
-part proofs/ranking
-
 // Two shares can each be near a third and not near each other. Then all three are tied, so one
 // share is only ahead of another if there's a gap somewhere between them.
 pub spec fn is_ahead(shares: [Int], high: Int, low: Int) -> Bool {
@@ -27,7 +25,6 @@ pub fn rank_among(shares: [Int], share: Int) -> Int {
   }
 
   top = top_of_tie(shares, share)
-  prove every other in shares { is_ahead(shares, other, share) == (other > top) }
   1 + shares.count(other => other > top)
 }
 
@@ -43,11 +40,7 @@ fn top_of_tie(shares: [Int], share: Int) -> Int {
   ascending = shares.sorted()
   var top = share
   for done, next in ascending {
-    invariant shares.has(top) and share <= top <= share + negligible * done
     invariant every i in 0..done { ascending[i] <= top or ascending[i] > top + negligible }
-    invariant every edge in shares {
-      if share <= edge < top { not has_gap_above(shares, edge) }
-    }
 
     if top < next <= top + negligible { top = next }
   }
@@ -59,20 +52,4 @@ pub proof fn places_follow_shares(shares: [Int], a: Int, b: Int) {
   require shares.has(a) and shares.has(b)
   claim if a >= b - negligible { place_of(shares, a) <= place_of(shares, b) }
   claim (place_of(shares, a) < place_of(shares, b)) == is_ahead(shares, a, b)
-
-  if not is_ahead(shares, a, b) {
-    prove every other in shares {
-      if is_ahead(shares, other, b) { is_ahead(shares, other, a) }
-    }
-
-    count_grows(shares, other => is_ahead(shares, other, b), other => is_ahead(shares, other, a))
-  }
-
-  if not is_ahead(shares, b, a) {
-    prove every other in shares {
-      if is_ahead(shares, other, a) { is_ahead(shares, other, b) }
-    }
-
-    count_grows(shares, other => is_ahead(shares, other, a), other => is_ahead(shares, other, b))
-  }
 }

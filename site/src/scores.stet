@@ -103,7 +103,6 @@ fn explained(of: Crowd, site: Site, points: Int) -> Score {
 
   arrived = inflows(of, site)
   contributions = itemize(points, arrived)
-  prove contributions.map(part => part.source) == arrived.map(inflow => inflow.source)
   Score { site, points, contributions }
 }
 
@@ -148,14 +147,17 @@ fn inflows(of: Crowd, site: Site) -> List<Inflow> {
       totals.has(source) == any earlier in of.moves[..done] { came_by(earlier, source, site) }
     }
 
+    // No total can overflow, since it's a part of the crowd.
     prove of.moves == of.moves[..done + 1] + of.moves[done + 1..]
     prove of.moves[..done + 1].sum(other => other.grains) <= all_grains
     prove 0
       <= sent(of.moves[..done], source_of(move), site)
       <= of.moves[..done].sum(other => other.grains)
+
     if move.to == site { totals.get_or_insert(source_of(move), 0) += move.grains }
   }
 
+  // Listing and sorting the totals neither repeats a source nor loses one.
   found = totals.map((source, grains) => Inflow { source, grains })
   prove every later in 0..found.size {
     every earlier in 0..later { found[earlier].source != found[later].source }
@@ -212,15 +214,14 @@ fn itemize(score: Int, arrived: [Inflow]) -> List<Contribution> {
   }
 
   shares = apportion(score, arrived.map(inflow => inflow.grains))
-  var parts = List<Contribution>()
   spec whole = arrived.sum(inflow => inflow.grains)
-  prove arrived.map(inflow => inflow.grains).sum() == whole
   prove every i in 0..shares.size {
     (shares[i] * grains_per_point - arrived[i].grains).abs() < 2 * grains_per_point
   } by {
     two_roundings(score, whole, shares[i], arrived[i].grains)
   }
 
+  var parts = List<Contribution>()
   for i, points in shares {
     parts.push(Contribution { source: arrived[i].source, points })
   }

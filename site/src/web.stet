@@ -162,6 +162,21 @@ pub fn Web.choices(self, from: Site) -> List<Choice> {
   prove every choice in links { @gives_odds(from, choice, total) }
   prove every choice in jumps { @gives_odds(from, choice, total) }
 
+  // Whatever the rule allows is among them.
+  prove every to: Site {
+    if @chance(from, to, :link).parts > 0 {
+      offers(links + jumps, to, :link) and offers(links, to, :link)
+    }
+  }
+
+  prove every to: Site {
+    if @chance(from, to, :jump).parts > 0 { @jump_percent > 0 and offers(links + jumps, to, :jump) }
+  }
+
+  prove every to: Site {
+    @chance(from, to, :stay).parts == 0 and @chance(from, to, :start).parts == 0
+  }
+
   if @jump_percent == 0 { links } else { links + jumps }
 }
 

@@ -12,22 +12,6 @@ proof fn each_move_arrives_once(moves: [Move]) {
   )
 }
 
-// One chance can be written as many fractions, and it doesn't matter which.
-proof fn same_chance_same_part(sent: Int, present: Int, a: Chance, b: Chance) {
-  require a.whole > 0 and b.whole > 0 and a.parts * b.whole == b.parts * a.whole
-  require is_fair_part(sent, present, a)
-  claim is_fair_part(sent, present, b)
-
-  error_a = sent * a.whole - present * a.parts
-  error_b = sent * b.whole - present * b.parts
-  multiply_both_sides(a.parts * b.whole, b.parts * a.whole, present)
-  prove error_a * b.whole == error_b * a.whole
-  scaling_keeps_order(error_a, a.whole, b.whole)
-  scaling_keeps_order(-a.whole, error_a, b.whole)
-  scaling_keeps_order(error_b, b.whole, a.whole)
-  scaling_keeps_order(-b.whole, error_b, a.whole)
-}
-
 // How one page's readers divided depends only on the moves that left that page.
 proof fn others_make_no_difference(a: [Move], b: [Move], web: Web, from: Site, present: Int) {
   claim if divides_fairly(a, web, from, present) and b.all(move => move.from != from) {

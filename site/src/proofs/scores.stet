@@ -6,11 +6,4 @@ proof fn two_roundings(score: Int, whole: Int, part: Int, grains: Int) {
   require 0 <= grains <= whole and -whole < score * grains - part * whole < whole
   require (score * grains_per_point - whole).abs() < grains_per_point
   claim (part * grains_per_point - grains).abs() < 2 * grains_per_point
-
-  error = part * grains_per_point - grains
-  mul_monotonic(score * grains_per_point - whole, grains_per_point, grains)
-  mul_monotonic(-grains_per_point, score * grains_per_point - whole, grains)
-  prove -2 * grains_per_point * whole < error * whole < 2 * grains_per_point * whole
-  scaling_keeps_order(error, 2 * grains_per_point, whole)
-  scaling_keeps_order(-2 * grains_per_point, error, whole)
 }
