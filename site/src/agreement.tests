@@ -97,6 +97,8 @@ test "through every change of verdict, the page shows what the rules work out" {
     // The Coupon Hut becomes a dead end, and then closes a circle with the Cat Blog.
     :toggle(:coupons, :gazette), :click, :toggle(:coupons, :cat), :click, :skip_ahead, :click,
     :start_over, :click, :jumps(1), :skip_ahead, :jumps(0), :toggle(:cat, :forum), :skip_ahead,
+    // A dead end that the crowd has already left gets nothing, though an even spread would feed it.
+    :toggle(:tides, :gazette), :start_over,
   ]
   tab = paused_at(:workshop)
   var run = Experiment(saltby.with_jumps).skipped_ahead(), headlines = Set<Text>()
