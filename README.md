@@ -22,35 +22,57 @@ Where the brief is silent:
 - A score is the expected crowd, with luck left out. The dots roll their own dice, and the tick on each bar is their head count.
 - Without jumps, a wanderer stays at a dead end. With any chance of a jump, it jumps from there at once, as in PageRank.
 - Points are rounded by largest remainder, so equal shares can show a point apart, and unequal ones can show the same. Ranks come from the unrounded shares.
-- Shares within a thousandth of a point count as equal, both for ties and for telling settled from oscillating.
-- Whether a crowd will oscillate is decided by looking 2^40 clicks ahead, so a slow web isn't mistaken for a cycling one. A crowd that will settle is moved to its final shares once every page is within a point of them.
+- Shares within a thousandth of a point count as equal, both for ties and for telling settled from oscillating. Pages that are each that near the next are all one tie.
+- Whether a crowd will oscillate is decided by looking 2^40 clicks ahead and trying one more, so a slow web isn't mistaken for a cycling one. A crowd that will settle is moved to its final shares once every page is within a point of them.
+- The two ends of a swing are the forecast's rounded points. Where pages tie for a spare point, the list can show a point more or less.
 - A rewired web keeps its crowd. Without jumps, the outcome can depend on where that crowd was.
 - The link farm's twelve pages share one row, which counts toward the 1000 but has no rank.
 
 ## What's proved
 
-These hold for every web, for calls that return. That the code never panics is only tested.
+These hold for every web, for calls that return. They're about the figures that the views are given, and stop there.
+
+**A click**
+
+- A page's links share its readers evenly, jumps take their percentage and land on every page alike, and dead ends behave as above. Each flow is within a millionth of a point of that.
+- A click neither loses nor invents any of the crowd, and nobody follows a link that isn't there. After a rewiring, no score is explained by a link that has gone.
+
+**The scores**
 
 - Every set of scores totals 1000, and rounding never puts a smaller crowd ahead of a larger one.
-- Every score equals the sum of its contributions, and none of those is negative.
-- A click neither loses nor invents any of the crowd, and nobody follows a link that isn't there. Looking a link up is only tested.
-- A page has a rank only if one more click would move no share by over a thousandth of a point.
-- An experiment is called oscillating just when its forecast crowd fails that check. It then has no ranks and no final scores, and keeps its pages in their fixed order.
+- Every page of the web has just one row in the current scores, the final ones and the chart's history, so looking one up can't panic.
+- In the current and the final scores, each page is less than a point from its share of the crowd.
+- Every score equals the sum of its contributions, and none of those is negative. Each source is listed once, and is credited with what it sent, to less than two points.
+
+**The ranks**
+
+- A page has a rank only if one more click would move no share by over a thousandth of a point. Once the shares have settled, all twelve have one, and the list has the largest share first.
+- A page's rank is one more than the number of pages that are ahead of its tie. It's never ranked behind a smaller share, shares within a thousandth of a point tie, and a lead of over twelve thousandths always counts.
+- A page is marked as tied just when another has its rank.
+
+**The verdict**
+
+- An experiment is called oscillating just when one more click would move a share of its forecast crowd by over a thousandth of a point. It then has no ranks and no final scores, and keeps its pages in their fixed order.
+- The forecast is made from the crowd that's on the stage, at the start and at each rewiring. Clicking and skipping ahead never change it, and skipping ahead always reaches its verdict.
+- Each click on the stage is a real one until the shares settle, and they settle just when a click comes within a point of a steady forecast on every page. Skipping ahead puts the forecast on the stage first.
+
+Moving a crowd by a click, and working out scores and ranks, never panic. The proofs take Stet's own libraries on trust, and assume that the forecast returns.
 
 ## What's only tested
 
-- That the chances of following a link or jumping are right, and so the scores and the ranks themselves.
-- That every page is among the scores, within a point of its exact share.
-- That each contribution is credited to the right source, and is within two points of the exact flow.
-- That the forecast, which uses floating point, is where the crowd really ends up, and that every web with jumps settles.
-- All that's drawn and said: the list, the receipts, the map, the chart, the table and the oscillation notice.
-- The dots, scrolling, guessing, rewiring, Undo, the challenges and the small-screen layouts.
+- That the forecast, which uses floating point, is where the crowd really ends up. So it's only tested that a crowd that's called oscillating really keeps moving, that the swing is right, and that every web with jumps settles. model.tests compares these with a plain version that only clicks, also on webs without jumps that are rewired in mid-run.
+- That the crowd starts evenly spread, that the chart's history has the right figures, and that the workshop's stage has the reader's web.
+- That the rest of the code never panics, including the forecast and the views.
+- All that's drawn and said: the list, the receipts, the map, the chart, the table and the oscillation notice. agreement.tests checks the list, the receipt, the map, the table and the notice against each other, through random steps and every change of verdict.
+- The dots, with and without reduced motion, scrolling, guessing, the controls for rewiring, Undo, the challenges and the small-screen layouts.
+
+Nothing checks that reduced motion turns off the style sheets' transitions, since a page test finishes those before it looks.
 
 ## The code, in site/src
 
 | Part | Files |
 |-|-|
-| Rules, with no vars or views | rounding, web, crowd, forecast, scores, experiment |
+| Rules, with no vars or views | rounding, web, crowd, forecast, scores, ranking, experiment, and lemmas in proofs/ |
 | Other plain logic | saltby, chapters, challenges, swarm, flight, geometry, wording, portraits |
 | State and input | essay, scrolling, wiring |
 | The prose | opening, traps, farm, workshop, closing, jump_slider |
