@@ -46,7 +46,7 @@ These hold for every web, for calls that return. They're about the figures that 
 
 **The ranks**
 
-- A page has a rank only if one more click would move no share by over a thousandth of a point. Once the shares have settled, all twelve have one, and the list has the largest share first.
+- A page has a rank only if one more click would move no share by over a thousandth of a point. Once the shares have settled, all twelve have one, and the list has the largest share first, with the farm last.
 - A page's rank is one more than the number of pages that are ahead of its tie. It's never ranked behind a smaller share, shares within a thousandth of a point tie, and a lead of over twelve thousandths always counts.
 - A page is marked as tied just when another has its rank.
 
