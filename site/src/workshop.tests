@@ -144,6 +144,26 @@ test "a circle of the reader's own is never ranked either" {
   expect tab.texts(css("tbody tr"))[0] == "Gazette 3 245 0 withheld 102 withheld"
 }
 
+test "a web that the reader made oscillate isn't ranked when they come back to it" {
+  set_time_limit(120s)
+  tab = paused_at(:workshop)
+  tab.type(css("#chapter-workshop input"), "0")
+
+  // This cuts the Tavern and the Band off. An even spread would give them equal crowds.
+  cuts: List<(Site, Site)> = [
+    (:gazette, :tavern), (:ferry, :tavern), (:band, :tides), (:tavern, :ferry), (:tavern, :gazette),
+  ]
+  for (from, to) in cuts {
+    pick(tab, from, to)
+    tab.click("Cut this link")
+  }
+
+  expect tab.texts(css(".board-title")) == ["Ranking withheld"]
+  go_to(tab, :farm)
+  go_to(tab, :workshop)
+  expect tab.texts(css(".board-title")) == ["Ranking withheld"]
+}
+
 test "a control that's used before its chapter has the stage takes the stage" {
   tab = paused_at(:farm)
   tab.scroll_by(css("#chapter-farm h2"), 0.0, 385.0)
