@@ -153,6 +153,36 @@ fn after(step: Step, tab: BrowserTab, take run: Experiment) -> Experiment {
   }
 }
 
+test "nothing that's done in another chapter changes the reader's experiment" {
+  set_time_limit(240s)
+
+  // With two dead ends or a circle, and no jumps, the outcome depends on where the crowd was.
+  (headline, last_step) = each(
+    ("Still settling", Step.click),
+    ("Settled", Step.skip_ahead),
+    ("The shares keep oscillating", Step.toggle(:coupons, :cat)),
+  )
+  steps: List<Step> = [:jumps(0), :toggle(:coupons, :gazette), :toggle(:tides, :gazette), last_step]
+  tab = paused_at(:workshop)
+  var run = Experiment(saltby.with_jumps).skipped_ahead()
+  for step in steps { run = after(step, tab, run) }
+
+  expect tab.texts(css(".outcome strong")) == [headline]
+  left = workshop_figures(tab)
+  for chapter in chapters.Chapter.all.filter(chapter => chapter != :workshop) {
+    go_to(tab, chapter)
+    if chapter != :guess { tab.click("One click") }
+    if chapter is :jump | :farm { tab.type(css(".current input"), "40") }
+    expect own_outcome(table_cells(tab)) == promised(run)
+    go_to(tab, :workshop)
+    expect workshop_figures(tab) == left
+  }
+}
+
+fn workshop_figures(tab: BrowserTab) -> List<Text> {
+  tab.texts(css(".outcome, .summary, .clicks, figcaption, .current label"))
+}
+
 test "every chapter agrees with itself as it opens, and as its crowd moves" {
   set_time_limit(120s)
   tab = paused_at(:walk)
