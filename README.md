@@ -25,7 +25,7 @@ Where the brief is silent:
 - Shares within a thousandth of a point count as equal, both for ties and for telling settled from oscillating. Pages that are each that near the next are all one tie.
 - Whether a crowd will oscillate is decided by looking 2^40 clicks ahead and trying one more, so a slow web isn't mistaken for a cycling one. A crowd that will settle is moved to its final shares once every page is within a point of them.
 - The two ends of a swing are the forecast's rounded points. Where pages tie for a spare point, the list can show a point more or less.
-- A rewired web keeps its crowd. Without jumps, the outcome can depend on where that crowd was.
+- A rewired web keeps its crowd. Without jumps, the outcome can depend on where that crowd was. So the workshop's crowd waits with its web while you're in another chapter. The other chapters start afresh on each visit.
 - The link farm's twelve pages share one row, which counts toward the 1000 but has no rank.
 
 ## What's proved
@@ -61,7 +61,7 @@ Moving a crowd by a click, and working out scores and ranks, never panic. The pr
 ## What's only tested
 
 - That the forecast, which uses floating point, is where the crowd really ends up. So it's only tested that a crowd that's called oscillating really keeps moving, that the swing is right, and that every web with jumps settles. model.tests compares these with a plain version that only clicks, also on webs without jumps that are rewired in mid-run.
-- That the crowd starts evenly spread, that the chart's history has the right figures, and that the workshop's stage has the reader's web.
+- That the crowd starts evenly spread, that the chart's history has the right figures, and that no other chapter changes the reader's web or its crowd.
 - That the rest of the code never panics, including the forecast and the views.
 - All that's drawn and said: the list, the receipts, the map, the chart, the table and the oscillation notice. agreement.tests checks the list, the receipt, the map, the table and the notice against each other, through random steps and every change of verdict.
 - The dots, with and without reduced motion, scrolling, guessing, the controls for rewiring, Undo, the challenges and the small-screen layouts.

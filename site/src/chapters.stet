@@ -1,7 +1,7 @@
 // The essay's chapters, and the experiment that each one opens with.
 import ./experiment { Experiment }
 import ./saltby
-import ./web { Site, Web }
+import ./web { Site }
 
 pub table Chapter | title: Str                 | has_crowd: Bool {
   guess           | "Which page matters most?" | false
@@ -17,7 +17,7 @@ pub table Chapter | title: Str                 | has_crowd: Bool {
 
 pub fn Chapter.number(self) -> Int { Int(self) + 1 }
 
-pub fn Chapter.opening(self, own_web: Web = saltby.with_jumps) -> Experiment {
+pub fn Chapter.opening(self) -> Experiment {
   match self {
     :guess | :walk | :crowd => Experiment(saltby.plain)
     :receipts => Experiment(saltby.plain).skipped_ahead()
@@ -27,7 +27,7 @@ pub fn Chapter.opening(self, own_web: Web = saltby.with_jumps) -> Experiment {
     // The crowd begins in the traps, so that the reader sees it escape.
     :jump => Experiment(saltby.with_both_traps).skipped_ahead().rewired(saltby.rescued)
     :farm => Experiment(saltby.with_farm)
-    :workshop => Experiment(own_web).skipped_ahead()
+    :workshop => Experiment(saltby.with_jumps).skipped_ahead()
   }
 }
 

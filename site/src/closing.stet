@@ -24,12 +24,7 @@ live plain = Experiment(saltby.plain).final_scores()
 live dead_end = Experiment(saltby.with_dead_end).final_scores()
 live circle = Experiment(saltby.with_circle).final_scores()
 live rescued = Experiment(saltby.rescued).final_scores()
-
-live own = if essay.chapter == :workshop {
-  essay.run.final_scores()
-} else {
-  Experiment(essay.own_web).final_scores()
-}
+live own = essay.own_run.final_scores()
 
 live outcomes = town.map(site => Outcome {
   title: site.title,

@@ -20,7 +20,6 @@ pub table Pane | title: Str {
 
 pub var pane = Pane.map
 pub var chapter = Chapter.guess
-pub var run = Chapter.guess.opening()
 pub var is_playing = true
 pub var guess: Site? = none
 
@@ -38,15 +37,18 @@ pub var trips = 0
 // The last few pages that the lone wanderer visited.
 pub var trail: List<Site> = [first_stop]
 
-// The web that the reader has made, which is kept while other chapters have the stage.
-pub var own_web = saltby.with_jumps
+// The experiment of any chapter but the workshop, which starts afresh on each visit.
+var example = Chapter.guess.opening()
+
+// The reader's own waits while other chapters have the stage. Its crowd is kept with its web, since
+// the outcome can depend on both.
+pub var own_run = Chapter.workshop.opening()
 pub var edits = undo.History<List<Link>>.new()
 pub var notice: Text = invitation
 pub var solved = Set<Challenge>()
 
-// Edits are made to the reader's web, and the closing table reads their result from the stage.
-tested claim if @chapter == :workshop { @run.web == @own_web }
-
+pub live run = if @chapter == :workshop { @own_run } else { @example }
+pub live own_web = @own_run.web
 pub live scores = @run.scores()
 pub live marked = if @chapter.has_crowd { @opened } else { @guess }
 
@@ -71,7 +73,7 @@ pub fn enter(next: Chapter) {
   @chapter = next
   @pane = :map
   @opened = chapters.subject(next)
-  show(next.opening(own_web: @own_web))
+  show(if next == :workshop { @own_run } else { next.opening() })
 }
 
 // Picking a page makes a guess, until there are scores to open.
@@ -146,12 +148,8 @@ pub fn restore_links() {
 }
 
 fn rewire(changed: Web) {
-  if @chapter == :workshop {
-    @own_web = changed
-    @notice = invitation
-  }
-
-  @run = @run.rewired(changed)
+  put_on_stage(@run.rewired(changed))
+  @notice = invitation
   @dots.click(changed)
   take_note()
 }
@@ -159,7 +157,9 @@ fn rewire(changed: Web) {
 fn click() {
   @dots.click(@run.web)
   if @chapter.has_crowd {
-    @run.click()
+    var next = copy @run
+    next.click()
+    put_on_stage(next)
   } else {
     @trail.push(@dots.wanderers[0].to.site)
     if @trail.size > trail_length { @trail.remove(0) }
@@ -169,7 +169,7 @@ fn click() {
 }
 
 fn show(take next: Experiment) {
-  @run = next
+  put_on_stage(next)
   @notice = invitation
   match @chapter {
     :guess => @dots.dismiss()
@@ -181,6 +181,10 @@ fn show(take next: Experiment) {
   }
 
   take_note()
+}
+
+fn put_on_stage(take next: Experiment) {
+  if @chapter == :workshop { @own_run = next } else { @example = next }
 }
 
 fn take_note() {
