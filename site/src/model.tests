@@ -187,13 +187,13 @@ fn is_toss_up(shares: Shares, site: Site) -> Bool {
   town.any(other => other != site and (left_over[Int(other)] - left_over[Int(site)]).abs() < 0.001)
 }
 
-test "a swing that ends on a three-way tie can be a point from what the stage shows" {
+test "a swing that ends on a three-way tie takes in what the stage shows" {
   first = SparseWeb { first: [0, 0, 1, 0, 0, 1, 1, 1, 0, 0, 0, 0], extra: [] }
   second = SparseWeb { first: [1, 0, 0, 0, 0, 0, 0, 0, 0, 0, 0, 0], extra: [(0, 2)] }
   var run = Experiment(first.web())
   run.click()
   run = run.rewired(second.web())
-  expect run.status == :oscillating(Swing { site: :bait, low: 334, high: 666 })
+  expect run.status == :oscillating(Swing { site: :bait, low: 333, high: 667 })
   expect swing_shown(run, :bait) == (333, 667)
 }
 
