@@ -160,10 +160,12 @@ test "the stage itself comes to the verdict that was given when it was rewired" 
     return
   }
 
+  // The list never leaves the swing, and only falls short of an end where a spare point is tied
+  // for.
   slack = if round.any(last => is_toss_up(last, swing.site)) { 1 } else { 0 }
   for shown in [run.skipped_ahead(), run] {
     (low, high) = swing_shown(shown, swing.site)
-    expect (low - swing.low).abs() <= slack and (high - swing.high).abs() <= slack
+    expect 0 <= low - swing.low <= slack and 0 <= swing.high - high <= slack
   }
 }
 
