@@ -24,7 +24,7 @@ Where the brief is silent:
 - Points are rounded by largest remainder, so equal shares can show a point apart, and unequal ones can show the same. Ranks come from the unrounded shares.
 - Shares within a thousandth of a point count as equal, both for ties and for telling settled from oscillating. Pages that are each that near the next are all one tie.
 - Whether a crowd will oscillate is decided by looking 2^40 clicks ahead and trying one more, so a slow web isn't mistaken for a cycling one. A crowd that will settle is moved to its final shares once every page is within a point of them.
-- The two ends of a swing are the forecast's rounded points. Where pages tie for a spare point, the list can show a point more or less.
+- The two ends of a swing are the least and the most that the list can end up showing. Where pages tie for a spare point, the swing allows for either getting it, so the list may stop a point short of an end.
 - A rewired web keeps its crowd. Without jumps, the outcome can depend on where that crowd was. So the workshop's crowd waits with its web while you're in another chapter. The other chapters start afresh on each visit.
 - The link farm's twelve pages share one row, which counts toward the 1000 but has no rank.
 

@@ -2,7 +2,7 @@
 import ./crowd { Crowd, arriving, grains_per_point, negligible }
 import ./forecast
 import ./ranking
-import ./scores { Scores }
+import ./scores { Score, Scores }
 import ./web { Site, Web, town }
 
 const longest_history = 61
@@ -237,12 +237,34 @@ fn swing_of(ending: Crowd, on: Web) -> Swing {
 
   var swing = Swing { site, low: crowd.all_points, high: 0 }, moving = copy ending
   for _ in 0..longest_round {
-    points = scores_of(moving, on, on.sites()).of(site).points
-    swing.low = min(swing.low, points)
-    swing.high = max(swing.high, points)
+    (low, high) = possible_points(site, moving, on)
+    swing.low = min(swing.low, low)
+    swing.high = max(swing.high, high)
     moving = moving.after_click(on)
     if moving.is_within(0, ending) { break }
   }
 
   swing
+}
+
+// The least and the most that a page can show. Where it ties with another for a spare point, a
+// grain decides which gets it, and the stage needn't match the forecast to the grain.
+fn possible_points(site: Site, of: Crowd, on: Web) -> (Int, Int) {
+  proved require of.is_inside(on)
+
+  shares = scores_of(of, on, on.sites())
+  own = shares.of(site)
+
+  // Two pages tie for it if rounding has moved them a whole point apart.
+  leads = shares.rows.map(other => rounding_gain(own, of) - rounding_gain(other, of))
+  may_lose = leads.any(lead => lead >= grains_per_point - negligible)
+  may_win = leads.any(lead => -lead >= grains_per_point - negligible)
+  (
+    if may_lose { own.points - 1 } else { own.points },
+    if may_win { own.points + 1 } else { own.points },
+  )
+}
+
+fn rounding_gain(score: Score, of: Crowd) -> Int {
+  score.points * grains_per_point - of.at(score.site)
 }

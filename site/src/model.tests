@@ -203,8 +203,10 @@ test "a tie for a spare point can go either way after skipping ahead too" {
   on = SparseWeb { first: [0, 2, 8, 0, 5, 0, 1, 6, 0, 1, 2, 0], extra: [(0, 7), (0, 10)] }.web()
   run = Experiment(on).skipped_ahead()
   :oscillating(swing) = run.status else panic("The web should oscillate.")
-  expect (swing.low, swing.high) == (167, 234) and swing_shown(run, swing.site) == (167, 233)
-  expect last_round(shares_of(run.crowd), on).any(last => is_toss_up(last, swing.site))
+  expect (swing.low, swing.high) == (166, 234) and swing_shown(run, swing.site) == (167, 233)
+  round = last_round(shares_of(run.crowd), on)
+    .sorted_by(last => last[Int(swing.site)].to_int_clamped(0, 1000))
+  expect is_toss_up(round[0], swing.site) and is_toss_up(round[round.size - 1], swing.site)
 }
 
 test "a swing allows for the other rings, which decide how it's rounded" {
