@@ -1,6 +1,7 @@
 // The essay can be read with only a keyboard. These tests press keys, and never move the focus
 // themselves, since Tab scrolls the page and so can change the chapter.
 import test_tabs { BrowserTab, css, open_tab }
+import ./chapters { Chapter }
 
 with test_tabs
 
@@ -30,4 +31,24 @@ test "a guess can be made with only a keyboard" {
   tab_to_map(tab)
   tab.press("enter")
   expect tab.has_text(css(".guess"), "Your guess is the Bait Shop.")
+}
+
+test "the keys lead from every chapter to its own map and back, on a wide screen and a tall one" {
+  set_time_limit(240s)
+  (width, height) = each((1280, 800), (700, 900))
+  tab = open_tab("/")
+  tab.set_frame_rate(4)
+  tab.resize(width, height)
+  for chapter in Chapter.all {
+    if chapter != :guess {
+      press_until(tab, "tab", "Next: {chapter.title}")
+      tab.press("enter")
+    }
+
+    tab_to_map(tab)
+    expect tab.attribute(css(".current"), "aria-label") == chapter.title
+    press_until(tab, "shift+tab", "the essay")
+    tab.press("enter")
+    expect tab.is_focused(css(".current#chapter-{chapter.name}"))
+  }
 }
