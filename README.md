@@ -2,7 +2,7 @@
 
 A scrolling essay about ranking pages by their links. You guess the most important of a harbor town's twelve pages, and watch a thousand wanderers settle the question. Then come a dead end, a closed circle, the random jump that mends both, and a link farm.
 
-Scroll to move on, and pick any page to open its score. The buttons under the map pause, step and skip ahead. In the last chapter, drag between pages to add a link and click an arrow to cut one, or use the two menus. Nothing is saved.
+Scroll to move on, and pick any page to open its score. The buttons under the map pause, step and skip ahead. In the last chapter, drag between pages to add a link and click an arrow to cut one, or use the two menus. With a keyboard, each chapter's first Tab stop skips to the map, and the map's first leads back. Nothing is saved.
 
 It's written in Stet, whose pages are experimental, and has only been tried in Chromium.
 
@@ -64,7 +64,7 @@ Moving a crowd by a click, and working out scores and ranks, never panic. The pr
 - That the crowd starts evenly spread, that the chart's history has the right figures, and that no other chapter changes the reader's web or its crowd.
 - That the rest of the code never panics, including the forecast and the views.
 - All that's drawn and said: the list, the receipts, the map, the chart, the table and the oscillation notice. agreement.tests checks the list, the receipt, the map, the table and the notice against each other, through random steps and every change of verdict.
-- The dots, with and without reduced motion, scrolling, guessing, the controls for rewiring, Undo, the challenges and the small-screen layouts.
+- The dots, with and without reduced motion, scrolling, the way round by keyboard, guessing, the controls for rewiring, Undo, the challenges and the small-screen layouts.
 
 Nothing checks that reduced motion turns off the style sheets' transitions, since a page test finishes those before it looks.
 

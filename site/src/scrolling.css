@@ -1,4 +1,5 @@
 .passage {
+  position: relative;
   display: flex;
   flex-direction: column;
   justify-content: center;
@@ -21,6 +22,10 @@
   text-align: start;
   white-space: normal;
 }
+
+/* These are for a keyboard, and only show while they have the focus. */
+.shortcut { position: absolute; top: 0.5rem; right: 0.5rem; z-index: 1; }
+.shortcut:not(:focus) { clip-path: inset(50%); }
 
 nav { display: flex; justify-content: space-between; }
 

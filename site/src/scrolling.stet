@@ -23,6 +23,16 @@ fn chapter_in_view() -> Chapter {
 
 fn go_to(chapter: Chapter) {
   Window.focus("chapter-{chapter.name}")
+  scroll_to(chapter)
+}
+
+// Tab would only get there by scrolling through all the later chapters.
+fn skip_to_stage(chapter: Chapter) {
+  Window.focus("back-to-essay")
+  scroll_to(chapter)
+}
+
+fn scroll_to(chapter: Chapter) {
   Window.scroll_to("chapter-{chapter.name}")
   essay.enter(chapter)
 }
@@ -35,6 +45,7 @@ pub view Passage(chapter: Chapter, children: view()) {
     class="passage"
     class.current={essay.chapter == chapter}
   >
+    <button class="small shortcut" on.click={skip_to_stage(chapter)}>"Skip to the map"</button>
     if chapter != :guess {
       <p class="kicker">"{chapter.number()} of {Chapter.all.size}"</p>
       <h2>{chapter.title}</h2>
@@ -46,6 +57,12 @@ pub view Passage(chapter: Chapter, children: view()) {
       </button>
     }
   </section>
+}
+
+pub view BackToEssay() {
+  <button id="back-to-essay" class="small shortcut" on.click={go_to(essay.chapter)}>
+    "Back to the essay"
+  </button>
 }
 
 pub view Contents() {

@@ -5,11 +5,12 @@ import ./essay { Pane }
 import ./map { WebMap }
 import ./playback { Playback, StatusLine }
 import ./scoreboard { Scoreboard }
-import ./scrolling { Contents }
+import ./scrolling { BackToEssay, Contents }
 import ./timeline { Timeline }
 
 pub view Stage() {
   <section class="stage dark showing-{essay.pane.name}" aria-label="The web of Saltby">
+    <BackToEssay/>
     <div class="caption">
       if essay.chapter.has_crowd { <StatusLine/> } else { <Legend/> }
     </div>
