@@ -2,6 +2,7 @@
 // themselves, since Tab scrolls the page and so can change the chapter.
 import test_tabs { BrowserTab, css, open_tab }
 import ./chapters { Chapter }
+import ./reading
 
 with test_tabs
 
@@ -51,4 +52,19 @@ test "the keys lead from every chapter to its own map and back, on a wide screen
     tab.press("enter")
     expect tab.is_focused(css(".current#chapter-{chapter.name}"))
   }
+}
+
+test "on a tall screen, Tab doesn't leave a button under the stage" {
+  tab = open_tab("/")
+  tab.resize(700, 900)
+  press_until(tab, "tab", "Next: Follow one reader")
+  press_until(tab, "tab", "Skip to the map")
+  expect not tab.bounding_box(css(":focus")).overlaps(tab.bounding_box(css(".stage")))
+}
+
+// A page on the map has no outline, and shows the focus by its halo.
+test "the link farm shows when it has the focus" {
+  tab = reading.paused_at(:farm)
+  press_until(tab, "shift+tab", "Link Farm on the map")
+  expect tab.is_visible(css(":focus .halo"))
 }
