@@ -68,3 +68,27 @@ test "the link farm shows when it has the focus" {
   press_until(tab, "shift+tab", "Link Farm on the map")
   expect tab.is_visible(css(":focus .halo"))
 }
+
+fn expect_focus_shows(tab: BrowserTab, height: Int) {
+  box = tab.bounding_box(css(":focus"))
+  expect 0.0 < box.y + box.height / 2.0 < F64(height)
+  if tab.count(css(".stage :focus")) == 0 {
+    expect not box.overlaps(tab.bounding_box(css(".stage")))
+  }
+
+  if tab.count(css(".site:focus")) == 1 { expect tab.is_visible(css(":focus .halo")) }
+}
+
+test "the focus shows at every stop from the title to the map and back, on a screen of any shape" {
+  set_time_limit(240s)
+  (width, height) = each((360, 740), (820, 1180), (844, 390), (1280, 800))
+  tab = open_tab("/")
+  tab.set_frame_rate(4)
+  tab.resize(width, height)
+  for (key, last_stop) in [("tab", ".site-tides"), ("shift+tab", "#chapter-guess .shortcut")] {
+    while not tab.is_focused(css(last_stop)) {
+      tab.press(key)
+      expect_focus_shows(tab, height)
+    }
+  }
+}
