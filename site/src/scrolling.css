@@ -50,4 +50,7 @@ nav button[aria-current="true"] { background: var(--lantern); color: var(--night
     padding-block: 1.1rem 4rem;
     scroll-margin-top: var(--stacked-stage);
   }
+
+  /* Tab scrolls a control clear of the stage, with room for its focus ring. */
+  .passage :global(:is(button, input, select)) { scroll-margin-top: calc(var(--stacked-stage) + 0.5rem); }
 }
