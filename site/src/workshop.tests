@@ -62,6 +62,15 @@ test "a drag that's abandoned changes nothing" {
   expect receipt(tab).is_empty()
 }
 
+test "a click on a page's name opens its score, even if the pointer slips" {
+  tab = paused_at(:workshop)
+  tab.point_at(css(drawing), 105.0, 597.0)
+  tab.pointer_down()
+  tab.point_at(css(drawing), 106.0, 597.0)
+  tab.pointer_up()
+  expect tab.texts(css(".open .name")) == ["Cat Blog"]
+}
+
 test "a finger draws a link, unless it's interrupted" {
   tab = paused_at(:workshop)
   is_interrupted = each(false, true)
