@@ -1,6 +1,7 @@
 import test_tabs { BrowserTab, css }
-import ./geometry { bowed, center }
+import ./geometry { bowed, center, label_offset }
 import ./reading { go_to, numbers, paused_at, points, receipt }
+import ./web { town }
 
 with test_tabs
 
@@ -69,6 +70,21 @@ test "a click on a page's name opens its score, even if the pointer slips" {
   tab.point_at(css(drawing), 106.0, 597.0)
   tab.pointer_up()
   expect tab.texts(css(".open .name")) == ["Cat Blog"]
+}
+
+test "a press that barely moves is a click, on any page's circle or name" {
+  set_time_limit(120s)
+  is_on_name = each(false, true)
+  tab = paused_at(:workshop)
+  for site in town {
+    name = label_offset(site, numbers(tab, ".site-{site.name} tspan")[0])
+    at = if is_on_name { center(site).plus(name) } else { center(site) }
+    tab.point_at(css(drawing), at.x, at.y - 3.0)
+    tab.pointer_down()
+    tab.point_at(css(drawing), at.x + 4.0, at.y - 7.0)
+    tab.pointer_up()
+    expect tab.texts(css(".open .name")) == [site.title] and arrows(tab) == 22
+  }
 }
 
 test "a finger draws a link, unless it's interrupted" {
