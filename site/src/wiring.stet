@@ -3,8 +3,11 @@ import ./essay
 import ./geometry { Point, center }
 import ./web { Link, Site, town }
 
-// `tip` is none until the pointer has left the page that it went down on.
-data Drag { pointer: Int, from: Site, tip: Point? = none }
+// A pointer may slip by this many of the screen's pixels, and still be clicking.
+const slip = 8.0
+
+// `tip` is none until the pointer has really moved, and has left the page that it went down on.
+data Drag { pointer: Int, from: Site, pressed_at: Point, tip: Point? = none }
 
 var drag: Drag? = none
 
@@ -24,14 +27,20 @@ pub fn begin(from: Site, event: PointerEvent) {
   if @drag is some(held) and held.pointer != event.id { return }
 
   @is_click_spent = false
-  if @is_allowed and event.button == 0 { @drag = Drag { pointer: event.id, from } }
+  if @is_allowed and event.button == 0 {
+    @drag = Drag { pointer: event.id, from, pressed_at: on_screen(event) }
+  }
 }
+
+fn on_screen(event: PointerEvent) -> Point { Point { x: event.client_x, y: event.client_y } }
 
 // The event has to be the map's own, since its position is scaled by its element's width.
 pub fn pull(event: PointerEvent) {
   held = @drag else return
   tip = Point { x: event.x, y: event.y }.times(geometry.width / event.width)
-  if event.id != held.pointer or (held.tip is none and site_at(tip) == held.from) { return }
+  is_near_start =
+    on_screen(event).minus(held.pressed_at).length() <= slip or site_at(tip) == held.from
+  if event.id != held.pointer or (held.tip is none and is_near_start) { return }
 
   @drag = Drag { ..held, tip }
   @is_click_spent = true
