@@ -19,6 +19,13 @@ test "the Next buttons lead through every chapter, on a screen of any size" {
   }
 }
 
+test "on a small phone held sideways, the count of clicks is clear of the tabs" {
+  tab = open_tab("/")
+  tab.resize(568, 320)
+  tab.press_in("Next: Open a score", "enter")
+  expect not tab.bounding_box(css(".clicks")).overlaps(tab.bounding_box(css(".switcher")))
+}
+
 test "on a phone, tapping a page turns to its contributions" {
   tab = reading.paused_at(:receipts)
   tab.resize(390, 800)
