@@ -7,7 +7,7 @@ with test_tabs
 
 test "the Next buttons lead through every chapter, on a screen of any size" {
   set_time_limit(120s)
-  (width, height) = each((360, 740), (820, 1180), (844, 390), (1440, 900))
+  (width, height) = each((360, 740), (568, 320), (820, 1180), (844, 390), (1440, 900))
   tab = open_tab("/")
   tab.resize(width, height)
   for chapter in Chapter.all[1..] {
@@ -15,7 +15,7 @@ test "the Next buttons lead through every chapter, on a screen of any size" {
     expect tab.texts(css(".current h2")) == [chapter.title]
     expect tab.is_focused(css(".current"))
     expect not tab.bounding_box(css(".current h2")).overlaps(tab.bounding_box(css(".stage")))
-    expect not tab.overflows_horizontally(css("html"))
+    expect not tab.overflows_horizontally(css("html, .story, .controls"))
   }
 }
 
