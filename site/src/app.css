@@ -1,6 +1,7 @@
 .spread {
   display: grid;
-  grid-template-columns: clamp(21rem, 31vw, 34rem) minmax(0, 1fr);
+  /* In a narrow window the essay gives way, since the stage's controls can't. */
+  grid-template-columns: min(clamp(21rem, 31vw, 34rem), 100vw - 20rem) minmax(0, 1fr);
   align-items: start;
 }
 
