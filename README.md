@@ -11,6 +11,12 @@ It's written in Stet, whose pages are experimental, and has only been tried in C
     stet prove
     stet release        # writes the site to site/dist
 
+## Questions for the owner
+
+- **Should the reader's web outlast a reload?** Nothing is saved, so a reload loses their links, their guess and their challenges without warning. The browser could keep them, but the essay would then need a way to start over.
+- **Is a thousandth of a point the right line for "equal"?** A circle that swings by less is called settled and is ranked, though it never quite stops. With jumps as common as 95%, pages whose shares differ by that little get an =, which the essay calls "a true tie". A finer line would withhold more rankings for swings that nobody can see.
+- **Should Undo bring back the crowd as well as the links?** It doesn't, so without jumps, cutting a link and undoing that can end in a different ranking. Restoring the crowd would make Undo exact, but would rewind the clicks since.
+
 ## The rules it keeps
 
 1. The shares always total exactly 1000 points, even with dead ends.
@@ -35,7 +41,7 @@ These hold for every web, for calls that return. They're about the figures that 
 **A click**
 
 - A page's links share its readers evenly, jumps take their percentage and land on every page alike, and dead ends behave as above. Each flow is within a millionth of a point of that.
-- A click neither loses nor invents any of the crowd, and nobody follows a link that isn't there. After a rewiring, no score is explained by a link that has gone.
+- A click neither loses nor invents any of the crowd, and nobody follows a link that isn't there. After a rewiring, no current score is explained by a link that has gone.
 
 **The scores**
 
@@ -54,19 +60,20 @@ These hold for every web, for calls that return. They're about the figures that 
 
 - An experiment is called oscillating just when one more click would move a share of its forecast crowd by over a thousandth of a point. It then has no ranks and no final scores, and keeps its pages in their fixed order.
 - The forecast is made from the crowd that's on the stage, at the start and at each rewiring. Clicking and skipping ahead never change it, and skipping ahead always reaches its verdict.
-- Each click on the stage is a real one until the shares settle, and they settle just when a click comes within a point of a steady forecast on every page. Skipping ahead puts the forecast on the stage first.
+- Each click on the stage is a real one until the shares settle, and they settle just when a click comes within a point of a steady forecast on every page. Skipping ahead to a ranking puts the forecast on the stage.
 
 Moving a crowd by a click, and working out scores and ranks, never panic. The proofs take Stet's own libraries on trust, and assume that the forecast returns.
 
 ## What's only tested
 
 - That the forecast, which uses floating point, is where the crowd really ends up. So it's only tested that a crowd that's called oscillating really keeps moving, that the swing is right, and that every web with jumps settles. model.tests compares these with a plain version that only clicks, also on webs without jumps that are rewired in mid-run.
+- That skipping ahead in an oscillating web moves the crowd to the forecast's cycle.
 - That the crowd starts evenly spread, that the chart's history has the right figures, and that no other chapter changes the reader's web or its crowd.
 - That the rest of the code never panics, including the forecast and the views.
 - All that's drawn and said: the list, the receipts, the map, the chart, the table and the oscillation notice. agreement.tests checks the list, the receipt, the map, the table and the notice against each other, through random steps and every change of verdict.
 - The dots, with and without reduced motion, scrolling, the way round by keyboard, guessing, the controls for rewiring, Undo, the challenges and the small-screen layouts.
 
-Nothing checks that reduced motion turns off the style sheets' transitions, since a page test finishes those before it looks.
+Nothing checks that reduced motion turns off the style sheets' transitions, since a page test finishes those before it looks. After changing the styles, try that in a browser.
 
 ## The code, in site/src
 
