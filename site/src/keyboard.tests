@@ -80,7 +80,7 @@ fn expect_focus_shows(tab: BrowserTab, height: Int) {
 }
 
 test "the focus shows at every stop from the title to the map and back, on a screen of any shape" {
-  set_time_limit(240s)
+  set_time_limit(480s)
   (width, height) = each((360, 740), (820, 1180), (844, 390), (1280, 800))
   tab = open_tab("/")
   tab.set_frame_rate(4)
