@@ -11,17 +11,13 @@ It's written in Stet, whose pages are experimental, and has only been tried in C
     stet prove
     stet release        # writes the site to site/dist
 
-## Questions for the owner
-
-- **Should the reader's web outlast a reload?** Nothing is saved, so a reload loses their links, their guess and their challenges without warning. The browser could keep them, but the essay would then need a way to start over.
-- **Is a thousandth of a point the right line for "equal"?** A circle that swings by less is called settled and is ranked, though it never quite stops. With jumps as common as 95%, pages whose shares differ by that little get an =, which the essay calls "a true tie". A finer line would withhold more rankings for swings that nobody can see.
-- **Should Undo bring back the crowd as well as the links?** It doesn't, so without jumps, cutting a link and undoing that can end in a different ranking. Restoring the crowd would make Undo exact, but would rewind the clicks since.
-
 ## The rules it keeps
 
-1. The shares always total exactly 1000 points, even with dead ends.
+1. The shares always total exactly 1000 points, even with dead ends, and with any farm and any trust.
 2. A page's listed contributions account for its whole score.
 3. If the shares keep oscillating, the essay says so and gives no final ranking.
+4. With jumps above 0% and a trusted page, no jump lands on an untrusted page. So a farm that nothing links to ends with 0 points, and is worth 0.
+5. With no farm and no trust, every figure is what it was before the workshop had either.
 
 Where the brief is silent:
 
@@ -32,7 +28,25 @@ Where the brief is silent:
 - Whether a crowd will oscillate is decided by looking 2^40 clicks ahead and trying one more, so a slow web isn't mistaken for a cycling one. A crowd that will settle is moved to its final shares once every page is within a point of them.
 - The two ends of a swing are the least and the most that the list can end up showing. Where pages tie for a spare point, the swing allows for either getting it, so the list may stop a point short of an end.
 - A rewired web keeps its crowd. Without jumps, the outcome can depend on where that crowd was. So the workshop's crowd waits with its web while you're in another chapter. The other chapters start afresh on each visit.
-- The link farm's twelve pages share one row, which counts toward the 1000 but has no rank.
+
+The farm:
+
+- It has from 0 to 50 pages, each with one link, to its owner. A switch makes the owner link back to them all, and each of those counts as a link. Only the farm's controls change its links.
+- Its pages share one row, which is last and counts toward the 1000, but has no rank. Each counts as a page for jumps, and for spreading the crowd out.
+- A new farm starts empty. Its wanderers stay on it when it's resized or changes owner, and move to its owner when it's removed, by Undo and Restore too. Then the crowd clicks once, as after any rewiring.
+- Its worth is the owner's final points, less those that it would settle at if the farm were removed now. That can be negative, and without jumps it can change as the crowd moves. It's withheld if either web would keep oscillating.
+- At a size of 0 there's no farm, but the owner and the switch keep their settings. The first owner is the Coupon Hut.
+
+Trust:
+
+- Any of the twelve pages can be trusted, and the farm can't. If any is, every jump lands evenly on the trusted pages, even from a dead end, and no other page lists jumps.
+- Trust has no effect at 0% jumps, and doesn't change how the crowd is spread out.
+
+Undo and the challenges:
+
+- Undo takes back the last change to the links, the farm or the trust. It leaves the chance of a jump alone, and the crowd where it is. Restoring Saltby clears the farm and the trust too, and can be undone.
+- One sweep of the farm's slider is one change. A sweep lasts while the pointer or a key is held down, and one that ends where it began is no change.
+- The first two challenges count only with no farm and no trust. The fourth needs 15% jumps, Saltby's own links, no trust and a farm of at most seven pages.
 
 ## What's proved
 
