@@ -1,6 +1,6 @@
 // The links on the map. Each is as thick as the flow along it.
 import ./essay
-import ./geometry { Curve, bowed, center }
+import ./geometry { Curve, Point, bowed, center }
 import ./saltby
 import ./web { Link, Site }
 import ./wiring
@@ -12,6 +12,7 @@ pub view Arrows() {
     if not essay.run.web.links.has(link) { <Severed link={link}/> }
   }
   for link in essay.run.web.links key name(link) { <Arrow link={link}/> }
+  if essay.run.web.has_farm() { <Fan/> }
 }
 
 fn name(link: Link) -> Text { "{link.from.name} {link.to.name}" }
@@ -55,26 +56,14 @@ view Arrowhead(...marker) {
 
 view Arrow(link: Link) {
   live curve = course(link)
-  live flow = if essay.chapter.has_crowd {
-    essay.scores.of(link.to).from(:link(link.from))
-  } else {
-    0
-  }
 
-  live tag_at = if link.from == :farm { farm_course(5).at(0.2) } else { @curve.at(0.45) }
-  live is_lit = essay.marked == link.to
-
-  <g
-    class="arrow from-{link.from.name} to-{link.to.name}"
-    class.lit={@is_lit}
-    class.added={wiring.is_allowed and not saltby.plain.links.has(link)}
+  <Flow
+    from={link.from}
+    to={link.to}
+    tag_at={@curve.at(0.45)}
+    is_added={wiring.is_allowed and not saltby.plain.links.has(link)}
   >
-    <title>"{link.from.title} links to {link.to.title}"</title>
-    if link.from == :farm {
-      for number in 0..link.from.pages { <path class="line" d={farm_course(number).path()}/> }
-    } else {
-      <path class="line" d={@curve.path()} stroke-width={1.6 + F64(min(@flow, 150)) / 50.0}/>
-    }
+    <path class="line" d={@curve.path()} stroke-width={thickness(link.from, link.to)}/>
     if wiring.is_allowed {
       // The workshop's link picker does this for a keyboard.
       <path
@@ -84,11 +73,33 @@ view Arrow(link: Link) {
         on.click={essay.toggle_link(link)}
       />
     }
+  </Flow>
+}
+
+view Fan() {
+  <Flow from={:farm} to={:coupons} tag_at={farm_course(5).at(0.2)}>
+    for number in 0..geometry.fan_pages { <path class="line" d={farm_course(number).path()}/> }
+  </Flow>
+}
+
+// The lines from one site to another, which show what they carry while its score is open.
+view Flow(from: Site, to: Site, tag_at: Point, is_added: Bool = false, children: view()) {
+  live is_lit = essay.marked == to
+
+  <g class="arrow from-{from.name} to-{to.name}" class.lit={@is_lit} class.added={is_added}>
+    <title>"{from.title} links to {to.title}"</title>
+    children()
     if @is_lit and essay.chapter.has_crowd {
-      <g transform="translate({@tag_at.written()})">
+      <g transform="translate({tag_at.written()})">
         <rect x="-21" y="-12" width="42" height="24" rx="12"/>
-        <text y="6">"{@flow}"</text>
+        <text y="6">"{carried(from, to)}"</text>
       </g>
     }
   </g>
 }
+
+fn carried(from: Site, to: Site) -> Int {
+  if essay.chapter.has_crowd { essay.scores.of(to).from(:link(from)) } else { 0 }
+}
+
+fn thickness(from: Site, to: Site) -> F64 { 1.6 + F64(min(carried(from, to), 150)) / 50.0 }

@@ -35,7 +35,7 @@ pub fn placed(sites: [Site], weights: [Int]) -> Crowd {
 pub fn spread_evenly(web: Web) -> Crowd {
   claim result.fits(web)
 
-  placed(web.sites(), web.sites().map(site => site.pages))
+  placed(web.sites(), web.sites().map(site => web.pages(site)))
 }
 
 // Nobody is on a page that the web doesn't have, or came by a link that it doesn't have.

@@ -1,4 +1,5 @@
 import ./saltby
+import ./web { Farm }
 
 test "a click divides each page's crowd among its links" {
   crowd = placed([:gazette, :tavern], [2, 3]).after_click(saltby.plain)
@@ -15,4 +16,5 @@ test "a dead end keeps its crowd" {
 test "an even spread counts each of the farm's pages" {
   expect spread_evenly(saltby.with_farm).at(:farm) == all_grains / 2
   expect spread_evenly(saltby.plain).at(:farm) == 0
+  expect spread_evenly(Web { ..saltby.plain, farm: Farm { size: 38 } }).at(:cat) == all_grains / 50
 }

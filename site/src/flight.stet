@@ -27,14 +27,14 @@ pub fn position(wanderer: Wanderer, elapsed: F64) -> Point {
 
 fn page_of(seat: Seat) -> Point {
   if seat.site == :farm {
-    geometry.farm_page(seat.number % seat.site.pages)
+    geometry.farm_page(seat.number % geometry.fan_pages)
   } else {
     center(seat.site)
   }
 }
 
 fn offset(seat: Seat) -> Point {
-  place = seat.number / seat.site.pages
+  place = if seat.site == :farm { seat.number / geometry.fan_pages } else { seat.number }
 
   // The farm's pages are drawn at half the size.
   scale = if seat.site == :farm { 0.5 } else { 1.0 }

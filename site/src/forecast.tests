@@ -1,7 +1,7 @@
 import ./crowd { negligible, spread_evenly }
 import ./helpers { AnyWeb }
 import ./saltby
-import ./web { Link, town }
+import ./web { Farm, Link, town }
 
 fn ending(web: Web) -> Crowd { long_run(spread_evenly(web), web) }
 
@@ -39,7 +39,9 @@ test "a web that takes millions of clicks to drain isn't mistaken for a steady o
     }
   }
 
-  expect ending(Web { links }).at(town[11]) == all_grains
+  // Links back to the largest farm hold the crowd up for a hundred times as long.
+  farm = Farm { size: each(0, 50), owner: town[each(0..11)], has_links_back: true }
+  expect ending(Web { links, farm }).at(town[11]) == all_grains
 }
 
 test "with jumps, every web settles just where clicking on and on would take it" (sample: AnyWeb) {

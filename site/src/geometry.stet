@@ -1,5 +1,6 @@
 // Where things are on the map, in the units of its viewBox.
 import math { tau }
+import ./saltby
 import ./web { Site }
 
 pub const width = 760.0
@@ -44,9 +45,11 @@ pub table center(site: Site) -> Point {
   :farm       => Point { x: 350.0, y: 645.0 }
 }
 
-// The farm's pages fan out below the page that they link to.
+pub const fan_pages = saltby.with_farm.farm.size
+
+// The dozen pages of the Coupon Hut's farm fan out below it.
 pub fn farm_page(number: Int) -> Point {
-  from_middle = F64(number) - F64(Site.farm.pages - 1) / 2.0
+  from_middle = F64(number) - F64(fan_pages - 1) / 2.0
   center(:coupons).plus(polar(center(:farm).y - center(:coupons).y, tau / 4.0 + 0.19 * from_middle))
 }
 

@@ -64,7 +64,7 @@ view Badge(site: Site, points: Int) {
 }
 
 view FarmPages() {
-  for number in 0..Site.farm.pages {
+  for number in 0..geometry.fan_pages {
     at = geometry.farm_page(number).minus(center(:farm))
     <circle class="halo" cx={at.x} cy={at.y} r="13"/>
     <rect class="disc" x={at.x - 6.0} y={at.y - 8.0} width="12" height="16" rx="3"/>

@@ -4,23 +4,39 @@ import ./crowd { Crowd }
 import ./experiment { Experiment, Swing }
 import ./helpers { AnyWeb }
 import ./saltby
-import ./web { Link, Site, Web, farm_link, town }
+import ./web { Link, Site, Web, town }
 
 // Each site's share in points, unrounded.
 type Shares = List<F64>
 
 fn shares_of(of: Crowd) -> Shares { Site.all.map(site => F64(of.at(site)) / 1_000_000.0) }
 
-fn clicked(shares: Shares, on: Web) -> Shares {
-  var next = List.filled(13, 0.0), links_out = List.filled(13, 0.0), jumpers = 0.0
-  for link in on.links { links_out[Int(link.from)] += 1.0 }
-
-  jumping = F64(on.jump_percent) / 100.0
-  for link in on.links {
-    next[Int(link.to)] += shares[Int(link.from)] * (1.0 - jumping) / links_out[Int(link.from)]
+// The town's pages are numbered from 0 to 11, and the farm's from 12, each by itself.
+fn every_link(on: Web) -> List<(Int, Int)> {
+  var links = on.links.map(link => (Int(link.from), Int(link.to)))
+  for page in 12..12 + on.farm.size {
+    links.push((page, Int(on.farm.owner)))
+    if on.farm.has_links_back { links.push((Int(on.farm.owner), page)) }
   }
 
-  for i, share in shares {
+  links
+}
+
+fn clicked(shares: Shares, on: Web) -> Shares {
+  (pages, links) = (12 + on.farm.size, every_link(on))
+  now = List.filled_by(pages, page => if page < 12 {
+    shares[page]
+  } else {
+    shares[12] / F64(on.farm.size)
+  })
+
+  var next = List.filled(pages, 0.0), links_out = List.filled(pages, 0.0), jumpers = 0.0
+  for (from, _) in links { links_out[from] += 1.0 }
+
+  jumping = F64(on.jump_percent) / 100.0
+  for (from, to) in links { next[to] += now[from] * (1.0 - jumping) / links_out[from] }
+
+  for i, share in now {
     if links_out[i] > 0.0 {
       jumpers += share * jumping
     } else if jumping > 0.0 {
@@ -30,15 +46,9 @@ fn clicked(shares: Shares, on: Web) -> Shares {
     }
   }
 
-  // The farm has as many pages as the town.
-  if on.links.has(farm_link) {
-    jumpers /= 2.0
-    next[Int(Site.farm)] += jumpers
-  }
+  for page in 0..pages { next[page] += jumpers / F64(pages) }
 
-  for site in town { next[Int(site)] += jumpers / 12.0 }
-
-  next
+  next[..12] + [next[12..].sum()]
 }
 
 fn distance(a: Shares, b: Shares) -> F64 {

@@ -11,7 +11,7 @@ pub view Receipt(score: Score) {
         <li class.jumps={part.source == :jumps}>
           <span>
             {wording.source_name(part.source)} " "
-            <small>{wording.source_detail(part.source, essay.run.web)}</small>
+            <small>{wording.source_detail(part.source, score.site, essay.run.web)}</small>
           </span>
           <span class="part">"{part.points}"</span>
         </li>

@@ -1,5 +1,5 @@
 // The links of Saltby, an invented harbor town, and the versions of them that the essay visits.
-import ./web { Link, Site, Web, farm_link, town }
+import ./web { Farm, Link, Site, Web, town }
 
 pub const usual_jump_percent = 15
 
@@ -22,7 +22,7 @@ pub const with_circle = Web { links: plain.links.filter(link => not leaves_circl
 pub const with_both_traps = Web { links: with_circle.links.filter(link => link.from != :tides) }
 pub const rescued = Web { ..with_both_traps, jump_percent: usual_jump_percent }
 pub const with_jumps = Web { ..plain, jump_percent: usual_jump_percent }
-pub const with_farm = with_jumps.toggled(farm_link)
+pub const with_farm = Web { ..with_jumps, farm: Farm { size: 12, owner: :coupons } }
 
 fn leaves_circle(link: Link) -> Bool {
   link.from is :band | :tavern and link.to is not :band | :tavern

@@ -1,34 +1,42 @@
 // The tiny web, and the rule by which a wanderer moves through it.
 
 // The essay calls these pages, but in Stet that's the name of the outermost view. The link farm's
-// twelve pages are all alike, so one site stands for them, and `pages` says so.
-pub table Site | title: Str   | pages: Int {
-  bait         | "Bait Shop"  | 1
-  bakery       | "Bakery"     | 1
-  band         | "Brass Band" | 1
-  cat          | "Cat Blog"   | 1
-  coupons      | "Coupon Hut" | 1
-  ferry        | "Ferry"      | 1
-  forum        | "Forum"      | 1
-  gazette      | "Gazette"    | 1
-  lighthouse   | "Lighthouse" | 1
-  museum       | "Museum"     | 1
-  tavern       | "Tavern"     | 1
-  tides        | "Tide Table" | 1
-  farm         | "Link Farm"  | 12
+// pages are all alike, so one site stands for them.
+pub table Site | title: Str {
+  bait         | "Bait Shop"
+  bakery       | "Bakery"
+  band         | "Brass Band"
+  cat          | "Cat Blog"
+  coupons      | "Coupon Hut"
+  ferry        | "Ferry"
+  forum        | "Forum"
+  gazette      | "Gazette"
+  lighthouse   | "Lighthouse"
+  museum       | "Museum"
+  tavern       | "Tavern"
+  tides        | "Tide Table"
+  farm         | "Link Farm"
 }
 
 // The twelve invented pages.
 pub const town: List<Site> = Site.all.filter(site => site != :farm)
 
-pub data Link { from: Site, to: Site } where from != to and to != :farm
+pub type TownSite = Site where it != :farm
 
-pub const farm_link = Link { from: :farm, to: :coupons }
+// The farm's links aren't among these, so they can't be added or cut one at a time.
+pub data Link { from: Site, to: Site } where from != to and from != :farm and to != :farm
+
+pub const largest_farm = 50
+
+pub type FarmSize = Int where 0 <= it <= largest_farm
+
+// Each of its pages has one link, to the owner. At a size of 0 there's no farm.
+pub data Farm { size: FarmSize = 0, owner: TownSite = :coupons, has_links_back: Bool = false }
 
 pub type Percent = Int where 0 <= it <= 100
 
 // `jump_percent` is how often a wanderer ignores the links, and goes to any page at random.
-pub data Web { links: List<Link>, jump_percent: Percent = 0 }
+pub data Web { links: List<Link>, jump_percent: Percent = 0, farm: Farm = Farm {} }
 
 // How a wanderer came to be where it is.
 pub type Way = start | link | jump | stay
@@ -44,25 +52,40 @@ pub spec fn Web.chance(self, from: Site, to: Site, way: Way) -> Chance {
   claim result.parts >= 0 and result.whole > 0
 
   links = @links_out(from)
-  all_pages = if @includes(:farm) { 24 } else { 12 }
 
   // At a dead end, a wanderer that ever jumps does so at once.
   jumping = if links == 0 and @jump_percent > 0 { 100 } else { Int(@jump_percent) }
   match way {
-    :link if links > 0 and @has_link(from, to) => Chance {
-      parts: 100 - jumping,
+    :link if links > 0 => Chance {
+      parts: (100 - jumping) * @links_between(from, to),
       whole: 100 * links,
     }
-    :jump if @includes(to) => Chance { parts: jumping * to.pages, whole: 100 * all_pages }
+    :jump => Chance { parts: jumping * @landings_on(to), whole: 100 * @all_landings() }
     :stay if links == 0 and jumping == 0 and to == from => Chance { parts: 1, whole: 1 }
     else => Chance { parts: 0, whole: 1 }
   }
 }
 
-pub spec fn Web.links_out(self, from: Site) -> Int { town.count(to => @has_link(from, to)) }
+pub spec fn Web.links_between(self, from: Site, to: Site) -> Int {
+  if from == :farm {
+    if to == @farm.owner { Int(@farm.size) } else { 0 }
+  } else if to == :farm {
+    if from == @farm.owner and @farm.has_links_back { Int(@farm.size) } else { 0 }
+  } else {
+    if from != to and @links.has(Link { from, to }) { 1 } else { 0 }
+  }
+}
 
-// The farm is only part of a web that has its link.
-pub spec fn Web.includes(self, site: Site) -> Bool { site != :farm or @links.has(farm_link) }
+pub spec fn Web.links_out(self, from: Site) -> Int { Site.all.sum(to => @links_between(from, to)) }
+
+// How many of the pages that a jump can land on are at this site, and in the whole web.
+pub spec fn Web.landings_on(self, site: Site) -> Int {
+  if site == :farm { Int(@farm.size) } else { 1 }
+}
+
+pub spec fn Web.all_landings(self) -> Int { 12 + @farm.size }
+
+pub spec fn Web.includes(self, site: Site) -> Bool { site != :farm or @farm.size > 0 }
 
 pub spec fn has_no_repeats(sites: [Site]) -> Bool {
   every later in 0..sites.size {
@@ -70,26 +93,47 @@ pub spec fn has_no_repeats(sites: [Site]) -> Bool {
   }
 }
 
+pub fn Web.has_farm(self) -> Bool { @farm.size > 0 }
+
 pub fn Web.sites(self) -> List<Site> {
-  claim result == if @links.has(farm_link) { Site.all } else { town }
+  claim result == if @farm.size > 0 { Site.all } else { town }
   claim every site: Site { result.has(site) == @includes(site) }
   claim has_no_repeats(result)
-  claim result.sum(site => site.pages) == if @includes(:farm) { 24 } else { 12 }
 
-  Site.all.filter(site => site != :farm or @links.has(farm_link))
+  Site.all.filter(site => site != :farm or @has_farm())
+}
+
+pub fn Web.pages(self, site: Site) -> Int {
+  if site == :farm { @farm.size } else { 1 }
+}
+
+pub fn Web.link_count(self, from: Site, to: Site) -> Int {
+  claim result == @links_between(from, to)
+
+  is_from_farm = from == :farm and to == @farm.owner
+  is_link_back = to == :farm and from == @farm.owner and @farm.has_links_back
+  if is_from_farm or is_link_back { return @farm.size }
+
+  if @links.any(link => link.from == from and link.to == to) { 1 } else { 0 }
 }
 
 pub fn Web.has_link(self, from: Site, to: Site) -> Bool {
-  claim result == (from != to and to != :farm and @links.has(Link { from, to }))
+  claim result == (@links_between(from, to) > 0)
 
-  @links.any(link => link.from == from and link.to == to)
+  @link_count(from, to) > 0
+}
+
+pub fn Web.link_total(self, from: Site) -> Int {
+  claim result == @links_out(from)
+
+  Site.all.sum(to => @link_count(from, to))
 }
 
 pub fn Web.targets(self, from: Site) -> List<Site> {
   claim every to: Site { result.has(to) == @has_link(from, to) }
-  claim result.size == @links_out(from) and has_no_repeats(result)
+  claim result.sum(to => @links_between(from, to)) == @links_out(from) and has_no_repeats(result)
 
-  town.filter(to => @has_link(from, to))
+  Site.all.filter(to => @has_link(from, to))
 }
 
 pub fn Web.sources(self, to: Site) -> List<Site> {
@@ -101,7 +145,7 @@ pub fn Web.sources(self, to: Site) -> List<Site> {
 }
 
 pub fn Web.is_dead_end(self, site: Site) -> Bool {
-  claim result == every link in @links { link.from != site }
+  claim result == every to: Site { @links_between(site, to) == 0 }
 
   @targets(site).is_empty()
 }
@@ -113,7 +157,7 @@ pub fn Web.toggled(self, link: Link) -> Web {
     other == link or result.links.has(other) == @links.has(other)
   }
 
-  claim result.jump_percent == @jump_percent
+  claim identical(result, Web { ..self, links: result.links })
 
   links = if @links.has(link) { @links.filter(other => other != link) } else { @links + [link] }
   Web { ..self, links }
@@ -122,7 +166,7 @@ pub fn Web.toggled(self, link: Link) -> Web {
 // The dots, the scores and the forecast all take the wanderers' rule from here.
 pub fn Web.choices(self, from: Site) -> List<Choice> {
   claim never panics
-  claim result.size <= 25 and result.sum(choice => choice.odds) <= 24 * 100 * 12
+  claim result.size <= 25 and result.sum(choice => choice.odds) <= 62 * 100 * 61
   claim any choice in result { choice.odds > 0 }
   claim every choice in result { choice.odds >= 0 }
   claim every choice in result {
@@ -143,22 +187,21 @@ pub fn Web.choices(self, from: Site) -> List<Choice> {
     }
   }
 
-  targets = @targets(from)
-  if targets.is_empty() and @jump_percent == 0 { return [Choice { to: from, way: :stay, odds: 1 }] }
+  if @is_dead_end(from) and @jump_percent == 0 { return [Choice { to: from, way: :stay, odds: 1 }] }
 
-  // Links divide their chance among the targets, and jumps among all pages. Multiplying each by
+  // Links divide their chance among themselves, and jumps among all pages. Multiplying each by
   // the other's divisor keeps the odds whole. At a dead end only the jumps are left.
-  link_odds = (100 - @jump_percent) * @sites().sum(site => site.pages)
-  jump_odds = @jump_percent * max(targets.size, 1)
-  links = link_choices(targets, link_odds)
-  jumps = jump_choices(@sites(), jump_odds)
+  link_odds = (100 - @jump_percent) * @sites().sum(site => @pages(site))
+  jump_odds = @jump_percent * max(@link_total(from), 1)
+  links = @link_choices(from, link_odds)
+  jumps = @jump_choices(jump_odds)
 
   // Both kinds of choice are measured against the same total.
-  spec all_pages = if @includes(:farm) { 24 } else { 12 }
-  spec total = link_odds * targets.size + jump_odds * all_pages
+  spec all_pages = @all_landings()
+  spec total = link_odds * @links_out(from) + jump_odds * all_pages
   prove link_odds == (100 - @jump_percent) * all_pages
   prove total
-    == all_pages * if targets.is_empty() { Int(@jump_percent) } else { 100 * targets.size }
+    == all_pages * if @links_out(from) == 0 { Int(@jump_percent) } else { 100 * @links_out(from) }
   prove every choice in links { @gives_odds(from, choice, total) }
   prove every choice in jumps { @gives_odds(from, choice, total) }
 
@@ -198,26 +241,36 @@ pub spec fn Web.gives_odds(self, from: Site, choice: Choice, all_odds: Int) -> B
   choice.odds * chance.whole == chance.parts * all_odds
 }
 
-fn link_choices(targets: [Site], odds: Int) -> List<Choice> {
-  claim result.sum(choice => choice.odds) == odds * targets.size
+fn Web.link_choices(self, from: Site, odds_per_link: Int) -> List<Choice> {
+  claim result.sum(choice => choice.odds) == odds_per_link * @links_out(from)
   claim every choice in result {
-    choice.way == :link and choice.odds == odds and targets.has(choice.to)
+    choice.way == :link
+      and choice.odds == odds_per_link * @links_between(from, choice.to)
+      and @has_link(from, choice.to)
   }
 
-  claim every to in targets { offers(result, to, :link) }
-  claim if has_no_repeats(targets) { are_different(result) }
+  claim every to: Site {
+    if @has_link(from, to) { offers(result, to, :link) }
+  }
 
-  targets.map(to => Choice { to, way: :link, odds })
+  claim are_different(result)
+
+  @targets(from).map(to => Choice { to, way: :link, odds: odds_per_link * @link_count(from, to) })
 }
 
-fn jump_choices(sites: [Site], odds_per_page: Int) -> List<Choice> {
-  claim result.sum(choice => choice.odds) == odds_per_page * sites.sum(site => site.pages)
+fn Web.jump_choices(self, odds_per_page: Int) -> List<Choice> {
+  claim result.sum(choice => choice.odds) == odds_per_page * @all_landings()
   claim every choice in result {
-    choice.way == :jump and choice.odds == odds_per_page * choice.to.pages and sites.has(choice.to)
+    choice.way == :jump
+      and choice.odds == odds_per_page * @landings_on(choice.to)
+      and @landings_on(choice.to) > 0
   }
 
-  claim every to in sites { offers(result, to, :jump) }
-  claim if has_no_repeats(sites) { are_different(result) }
+  claim every to: Site {
+    if @landings_on(to) > 0 { offers(result, to, :jump) }
+  }
 
-  sites.map(to => Choice { to, way: :jump, odds: odds_per_page * to.pages })
+  claim are_different(result)
+
+  @sites().map(to => Choice { to, way: :jump, odds: odds_per_page * @pages(to) })
 }

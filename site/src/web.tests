@@ -27,3 +27,16 @@ test "the farm has half of all pages, so it gets half of all jumps" {
   expect chance(saltby.with_farm, :tavern, :farm, :jump) == 900
   expect chance(saltby.with_farm, :tavern, :cat, :jump) == 75
 }
+
+test "an owner with one other link and twelve links back splits its readers thirteen ways" {
+  farmed = Web { ..saltby.plain, farm: Farm { size: 12, owner: :cat, has_links_back: true } }
+  expect chance(farmed, :cat, :coupons, :link) == 12_000 / 13
+  expect chance(farmed, :cat, :farm, :link) == 12_000 * 12 / 13
+  expect chance(farmed, :farm, :cat, :link) == 12_000
+}
+
+test "links back are a way out of a dead end, but only while there's a farm" {
+  (size, has_links_back) = (each(0, 1), each(false, true))
+  farmed = Web { ..saltby.with_dead_end, farm: Farm { size, owner: :tides, has_links_back } }
+  expect farmed.is_dead_end(:tides) == (size == 0 or not has_links_back)
+}

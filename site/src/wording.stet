@@ -50,13 +50,13 @@ pub table source_name(source: Source) -> Text {
   :stuck      => "Stuck here"
 }
 
-pub fn source_detail(source: Source, on: Web) -> Text {
+pub fn source_detail(source: Source, to: Site, on: Web) -> Text {
   match source {
     :start | :jumps => ""
     :stuck => "no way out"
-    :link(:farm) => "all {Site.farm.pages} links"
-    :link(site) if on.targets(site).size == 1 => "its only link"
-    :link(site) => "1 of its {on.targets(site).size} links"
+    :link(from) if on.link_total(from) == 1 => "its only link"
+    :link(from) if on.targets(from) == [to] => "all {on.link_total(from)} links"
+    :link(from) => "{on.link_count(from, to)} of its {on.link_total(from)} links"
   }
 }
 

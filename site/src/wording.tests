@@ -1,4 +1,5 @@
 import ./saltby
+import ./web { Farm }
 
 fn effect(on: Web, link: Link) -> Text {
   before = Experiment(on).skipped_ahead()
@@ -16,4 +17,18 @@ test "a change is never given a final score, or compared with one, where there's
   expect effect(opened, way_out) == "Cut Brass Band → Tide Table. The shares will keep oscillating."
   expect effect(saltby.with_both_traps, way_out)
     == "Added Brass Band → Tide Table. The Tide Table will settle at 1000."
+}
+
+test "a contribution gives its true count of links" {
+  (size, details) = each(
+    (12, ["12 of its 13 links", "1 of its 13 links", "all 12 links"]),
+    (1, ["1 of its 2 links", "1 of its 2 links", "its only link"]),
+  )
+  on = Web { ..saltby.plain, farm: Farm { size, owner: :tides, has_links_back: true } }
+  expect source_detail(:link(:tides), :farm, on) == details[0]
+  expect source_detail(:link(:tides), :gazette, on) == details[1]
+  expect source_detail(:link(:farm), :tides, on) == details[2]
+
+  no_other_link = Web { ..on, links: saltby.with_dead_end.links }
+  expect source_detail(:link(:tides), :farm, no_other_link) == details[2]
 }
