@@ -1,7 +1,7 @@
 // Where the crowd is expected to be, with luck left out. It's counted in whole grains, a million
 // to a point, so that none of it can leak away.
 import ./rounding { apportion }
-import ./web { Chance, Site, Way, Web }
+import ./web { Chance, Site, Way, Web, town }
 
 part proofs/crowd
 
@@ -86,6 +86,27 @@ pub proof fn all_are_counted(of: Crowd, web: Web, sites: [Site]) {
 
   each_move_arrives_once(of.moves)
   permutation_sum(sites, web.sites(), site => arriving(of.moves, site))
+}
+
+// Where the crowd is when its web has just changed. Only those on a farm that's removed have moved.
+pub fn Crowd.carried_over(self, before: Web, after: Web) -> Crowd {
+  spec is_removed = before.includes(:farm) and not after.includes(:farm)
+  claim if not is_removed { identical(result, self) }
+  claim if is_removed {
+    every site in town {
+      arriving(result.moves, site)
+        == arriving(@moves, site) + if site == before.farm.owner { arriving(@moves, :farm) } else { 0 }
+    }
+  }
+
+  claim if @is_inside(before) { result.is_inside(after) }
+
+  if after.has_farm() or not before.has_farm() { return self }
+
+  owner = before.farm.owner
+  Crowd {
+    moves: @moves.map(move => if move.to == :farm { Move { ..move, to: owner, way: :start } } else { move }),
+  }
 }
 
 // Where the crowd is once everyone has clicked once more.

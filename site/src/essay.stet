@@ -148,6 +148,7 @@ pub fn restore_links() {
 }
 
 fn rewire(changed: Web) {
+  @dots.carry_over(@run.web, changed)
   put_on_stage(@run.rewired(changed))
   @notice = invitation
   @dots.click(changed)

@@ -7,7 +7,8 @@ import ./web { Site, Web, town }
 
 const longest_history = 61
 
-// No page's share can take longer to repeat than a ring through the whole town does.
+// No page's share can take longer to repeat than a ring through the whole town does. A ring through
+// the farm only takes two clicks.
 const longest_cycle = town.size
 
 // Its points are rounded with all the others', and rings of three, four and five take this long to
@@ -64,15 +65,19 @@ fn starting(start: Crowd, on: Web) -> Experiment {
 // The same crowd goes on in a changed web. It clicks once straight away, so that no score is
 // explained by a link that has gone.
 pub fn Experiment.rewired(self, changed: Web) -> Experiment {
-  require changed.sites() == @web.sites()
   claim result.web == changed and result.crowd.kept_to_links(changed)
 
   // The verdict is made afresh, from the crowd that's on the stage.
-  claim identical(result.ending, forecast.long_run(@crowd, changed))
-  claim result.has_come_to(@crowd.after_click(changed))
+  claim identical(result.ending, forecast.long_run(@crowd.carried_over(@web, changed), changed))
+  claim result.has_come_to(@crowd.carried_over(@web, changed).after_click(changed))
 
-  var next = starting(@crowd, changed)
-  if next.status == :settling { next.order = @order }
+  var next = starting(@crowd.carried_over(@web, changed), changed)
+
+  // The rows keep their order, and a new farm's goes last.
+  if next.status == :settling {
+    next.order = changed.sites().sorted_by(site => (site == :farm, @order.find(site) else 0))
+  }
+
   next.click()
   next
 }
@@ -163,6 +168,28 @@ pub fn Experiment.final_scores(self) -> Scores? {
   claim if result is some(shares) { shares.cover(@web) and shares.are_true_to(@ending) }
 
   if @status is :oscillating(_) { none } else { scores_of(@ending, @web, @final_order()) }
+}
+
+// The owner's final points, and those it would settle at if the farm were removed now.
+pub data Worth { with_farm: Int, without_farm: Int }
+
+pub fn Worth.points(self) -> Int { @with_farm - @without_farm }
+
+// It's withheld if either web would keep oscillating.
+pub fn Experiment.farm_worth(self) -> Worth? {
+  spec removed = @rewired(@web.without_farm())
+  claim (result is none) == (@status is :oscillating(_) or removed.status is :oscillating(_))
+  claim if result is some(worth) {
+    @final_scores()?.of(@web.farm.owner).points == worth.with_farm
+      and removed.final_scores()?.of(@web.farm.owner).points == worth.without_farm
+  }
+
+  kept = try @final_scores()
+  lost = try @rewired(@web.without_farm()).final_scores()
+  Worth {
+    with_farm: kept.of(@web.farm.owner).points,
+    without_farm: lost.of(@web.farm.owner).points,
+  }
 }
 
 fn Experiment.final_order(self) -> List<Site> {

@@ -1,6 +1,6 @@
 import ./helpers { AnyWeb }
 import ./saltby
-import ./web { Link }
+import ./web { Farm, Link }
 
 fn clicked(on: Web, times: Int) -> Experiment {
   var run = Experiment(on)
@@ -68,4 +68,32 @@ test "near ties that overlap are all one tie" {
   expect 0 < run.crowd.at(:cat) - run.crowd.at(:bait) < 1000
   expect run.rank(:cat) is not none and run.rank(:cat) == run.rank(:bait)
   expect run.is_tied(:bait)
+}
+
+const cat_farm = Farm { size: 12, owner: :cat, has_links_back: true }
+
+test "a new farm starts empty, so after one click it has only what that click brought" {
+  run = Experiment(saltby.with_jumps).skipped_ahead().rewired(saltby.with_farm)
+  expect run.history.map(moment => moment.of(:farm).points) == [0, 75]
+  expect run.scores().of(:coupons).from(:link(:farm)) == 0
+}
+
+test "a farm that changes hands takes its wanderers to the new owner" {
+  settled = Experiment(Web { ..saltby.with_jumps, farm: cat_farm }).skipped_ahead()
+  run = settled.rewired(Web { ..settled.web, farm: Farm { size: 1, owner: :ferry } })
+  expect run.history[0].of(:farm).points == 253
+  expect run.scores().of(:ferry).from(:link(:farm)) == 215
+}
+
+test "a farm can be worth less than nothing" {
+  // When everyone jumps, the owner is one page of 62, and would be one of 12.
+  on = Web { ..saltby.plain, jump_percent: 100, farm: Farm { size: 50, owner: :tides } }
+  expect Experiment(on).farm_worth() == Worth { with_farm: 16, without_farm: 83 }
+}
+
+test "the worth is withheld if the web would only oscillate without its farm" {
+  // The Band trades its half for the other two quarters. Without the farm, it would be 750 for 250.
+  on = Web { ..saltby.with_circle, farm: Farm { size: 1, owner: :band, has_links_back: true } }
+  run = starting(crowd.placed([:band, :tavern, :farm], [2, 1, 1]), on)
+  expect run.final_scores() is not none and run.farm_worth() is none
 }

@@ -4,7 +4,7 @@ import ./crowd { Crowd }
 import ./experiment { Experiment, Swing }
 import ./helpers { AnyWeb }
 import ./saltby
-import ./web { Link, Site, Web, town }
+import ./web { Farm, Link, Site, Web, town }
 
 // Each site's share in points, unrounded.
 type Shares = List<F64>
@@ -51,6 +51,16 @@ fn clicked(shares: Shares, on: Web) -> Shares {
   next[..12] + [next[12..].sum()]
 }
 
+// The wanderers on a farm that's removed move to its owner, and nobody else moves.
+fn carried_over(take shares: Shares, before: Web, after: Web) -> Shares {
+  if after.farm.size == 0 {
+    shares[Int(before.farm.owner)] += shares[12]
+    shares[12] = 0.0
+  }
+
+  shares
+}
+
 fn distance(a: Shares, b: Shares) -> F64 {
   var most = 0.0
   for i, share in a { most = max(most, (share - b[i]).abs()) }
@@ -72,10 +82,14 @@ fn last_round(start: Shares, on: Web) -> List<Shares> {
   }
 }
 
+fn moves_in(round: [Shares], on: Web) -> List<F64> {
+  round.map(shares => distance(shares, clicked(shares, on)))
+}
+
 // Expects of a run's verdict, swing, final scores and ranks what clicking on from `start` gives.
 fn expect_same_end(run: Experiment, start: Shares) {
   round = last_round(start, run.web)
-  moves = round.map(shares => distance(shares, clicked(shares, run.web)))
+  moves = moves_in(round, run.web)
   if run.status is :oscillating(swing) {
     expect moves.any(moved => moved > 0.000_99)
     expect run.final_scores() is none
@@ -101,6 +115,23 @@ fn expect_same_end(run: Experiment, start: Shares) {
   }
 }
 
+// Expects of a farm's worth what clicking on gives, with the farm and without it.
+fn expect_same_worth(run: Experiment) {
+  (now, bare) = (shares_of(run.crowd), Web { ..run.web, farm: Farm {} })
+  kept = last_round(now, run.web)
+  lost = last_round(carried_over(now, run.web, bare), bare)
+  (kept_moves, lost_moves) = (moves_in(kept, run.web), moves_in(lost, bare))
+  worth = run.farm_worth() else {
+    expect (kept_moves + lost_moves).any(moved => moved > 0.000_99)
+    return
+  }
+
+  expect kept_moves.any(moved => moved < 0.001_01) and lost_moves.any(moved => moved < 0.001_01)
+  owner = Int(run.web.farm.owner)
+  expect (F64(worth.with_farm) - kept[0][owner]).abs() < 1.0
+  expect (F64(worth.without_farm) - lost[0][owner]).abs() < 1.0
+}
+
 type Townsite = Int where 0 <= it < 12
 
 // Most pages have one link and few have two, so rings and dead ends are common.
@@ -119,7 +150,14 @@ fn SparseWeb.web(self) -> Web {
   Web { links }
 }
 
-type Step = click | skip_ahead | toggle(Townsite, Townsite) | replace(SparseWeb)
+type Step =
+  | click
+  | skip_ahead
+  | toggle(Townsite, Townsite)
+  | replace(SparseWeb)
+  | set_farm(Farm)
+  | remove_farm
+
 type Steps = List<Step> where it.size <= 8
 
 test "without jumps, a web that's rewired in mid-run ends as clicking on and on would" (
@@ -129,17 +167,20 @@ test "without jumps, a web that's rewired in mid-run ends as clicking on and on 
   var run = Experiment(first.web())
   expect_same_end(run, shares_of(run.crowd))
   for step in steps {
-    before = shares_of(run.crowd)
+    (before, old_web) = (shares_of(run.crowd), copy run.web)
     match step {
       :click => run.click()
       :skip_ahead => run = run.skipped_ahead()
       :toggle(from, to) if from == to => continue
       :toggle(from, to) =>
         run = run.rewired(run.web.toggled(Link { from: town[from], to: town[to] }))
-      :replace(next) => run = run.rewired(next.web())
+      :replace(next) => run = run.rewired(Web { ..run.web, links: next.web().links })
+      :set_farm(farm) => run = run.rewired(Web { ..run.web, farm })
+      :remove_farm => run = run.rewired(Web { ..run.web, farm: Farm {} })
     }
 
-    expect_same_end(run, before)
+    expect_same_end(run, carried_over(before, old_web, run.web))
+    if run.web.has_farm() { expect_same_worth(run) }
   }
 }
 
@@ -240,4 +281,19 @@ test "any web with jumps ends as clicking on and on would" (sample: AnyWeb) {
   run = Experiment(on)
   expect run.status == :settling
   expect_same_end(run, shares_of(run.crowd))
+  if on.has_farm() { expect_same_worth(run) }
+}
+
+test "a rewiring moves the crowd by one click, whatever becomes of the farm" (
+  first: AnyWeb,
+  second: AnyWeb,
+) {
+  before = Experiment(first.web())
+  run = before.rewired(second.web())
+  expected = clicked(carried_over(shares_of(before.crowd), before.web, run.web), run.web)
+
+  // A click that comes within a point of the end is moved there.
+  expect distance(shares_of(run.crowd), expected)
+    < if run.status == :settled { 1.001 } else { 0.001 }
+  expect (run.scores().rows.last()?.site == :farm) == run.web.has_farm()
 }

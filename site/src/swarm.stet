@@ -37,6 +37,18 @@ pub fn Swarm.gather(edit self, shares: Scores) {
   }
 }
 
+// Those on a farm that's removed move to its owner, and sit behind the ones who are there.
+pub fn Swarm.carry_over(edit self, before: Web, after: Web) {
+  if after.has_farm() { return }
+
+  seated = @count_at(before.farm.owner)
+  for edit wanderer in @wanderers {
+    if wanderer.to.site == :farm {
+      wanderer.to = Seat { site: before.farm.owner, number: seated + wanderer.to.number }
+    }
+  }
+}
+
 pub fn Swarm.click(edit self, on: Web) {
   choices = Site.all.map(site => on.choices(site))
   odds = choices.map(offered => offered.map(choice => F64(choice.odds)))

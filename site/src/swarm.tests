@@ -1,6 +1,7 @@
 import ./experiment { Experiment }
 import ./helpers { AnyWeb }
 import ./saltby
+import ./web { Farm }
 
 fn released(on: Web, clicks: Int) -> Swarm {
   var dots = Swarm(7)
@@ -27,4 +28,19 @@ test "dots only follow links that exist, and never share a seat" (sample: AnyWeb
     if wanderer.way == :link { expect on.has_link(wanderer.from.site, wanderer.to.site) }
     if wanderer.way == :jump { expect on.jump_percent > 0 }
   }
+}
+
+test "the dots on a farm stay when it changes, and move to its owner when it's removed" {
+  // With no links and no jumps, the Cat Blog keeps all that it's given.
+  before = Web { links: [], farm: Farm { size: 12, owner: :cat } }
+  var dots = released(before, 0)
+  (on_cat, on_farm) = (dots.count_at(:cat), dots.count_at(:farm))
+  dots.carry_over(before, Web { ..before, farm: Farm { size: 1, owner: :ferry } })
+  expect dots.count_at(:farm) == on_farm and on_farm == 500
+
+  after = Web { links: [] }
+  dots.carry_over(before, after)
+  dots.click(after)
+  expect dots.count_at(:cat) == on_cat + on_farm
+  expect Set.of(dots.wanderers.map(wanderer => wanderer.to)).size == 1000
 }

@@ -95,6 +95,8 @@ pub spec fn has_no_repeats(sites: [Site]) -> Bool {
 
 pub fn Web.has_farm(self) -> Bool { @farm.size > 0 }
 
+pub fn Web.without_farm(self) -> Web { Web { ..self, farm: Farm { ..@farm, size: 0 } } }
+
 pub fn Web.sites(self) -> List<Site> {
   claim result == if @farm.size > 0 { Site.all } else { town }
   claim every site: Site { result.has(site) == @includes(site) }
