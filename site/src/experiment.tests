@@ -1,6 +1,6 @@
 import ./helpers { AnyWeb }
 import ./saltby
-import ./web { Farm, Link }
+import ./web { Farm, FarmSize, Link, TownSite }
 
 fn clicked(on: Web, times: Int) -> Experiment {
   var run = Experiment(on)
@@ -96,4 +96,52 @@ test "the worth is withheld if the web would only oscillate without its farm" {
   on = Web { ..saltby.with_circle, farm: Farm { size: 1, owner: :band, has_links_back: true } }
   run = starting(crowd.placed([:band, :tavern, :farm], [2, 1, 1]), on)
   expect run.final_scores() is not none and run.farm_worth() is none
+}
+
+test "trust doesn't change how the crowd is spread, or anything at all without jumps" (
+  sample: AnyWeb,
+) {
+  trusting = sample.web()
+  indifferent = Web { ..trusting, trusted: [] }
+  expect Experiment(trusting).scores() == Experiment(indifferent).scores()
+  expect clicked(Web { ..trusting, jump_percent: 0 }, 3).scores()
+    == clicked(Web { ..indifferent, jump_percent: 0 }, 3).scores()
+}
+
+test "with trust and jumps, a farm that nothing links to ends with 0 and is worth 0" (
+  sample: AnyWeb,
+  trusted: TownSite,
+  size: FarmSize,
+  owner: TownSite,
+  clicks: u8,
+) {
+  on = sample.web()
+  run = clicked(
+    Web {
+      ..on,
+      jump_percent: max(on.jump_percent, 1),
+      farm: Farm { size: max(size, 1), owner },
+      trusted: on.trusted + [trusted],
+    },
+    clicks % 4,
+  )
+  expect run.final_scores()?.of(:farm).points == 0 and run.farm_worth()?.points() == 0
+}
+
+test "a tie for a spare point doesn't give such a farm a worth" {
+  // The Tavern and the Tide Table tie, and one grain's difference in the forecasts would show.
+  pairs: List<(Site, Site)> = [
+    (:bait, :band), (:bakery, :band), (:band, :coupons), (:cat, :coupons), (:cat, :ferry),
+    (:coupons, :forum), (:coupons, :ferry), (:ferry, :forum), (:forum, :museum), (:forum, :gazette),
+    (:gazette, :museum), (:lighthouse, :tavern), (:museum, :tavern), (:museum, :tides),
+    (:tavern, :tides), (:tides, :tavern),
+  ]
+  on = Web {
+    links: pairs.map(((from, to)) => Link { from, to }),
+    jump_percent: 5,
+    farm: Farm { size: 15, owner: :tides },
+    trusted: [:band, :bait],
+  }
+
+  expect Experiment(on).skipped_ahead().farm_worth()?.points() == 0
 }

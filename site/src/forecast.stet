@@ -19,7 +19,15 @@ pub fn long_run(start: Crowd, web: Web) -> Crowd {
     chances = chances.map(row => normalized(carried(row, chances)))
   }
 
-  shares = carried(Site.all.map(site => F64(start.at(site))), chances)
+  // With jumps, the start only decides how the last grain is rounded, but that can decide a spare
+  // point. A fixed start gives a farm that trust has starved the very same forecast as no farm.
+  origin = if web.jump_percent > 0 and not web.trusted.is_empty() {
+    crowd.spread_evenly(web.without_farm())
+  } else {
+    start
+  }
+
+  shares = carried(Site.all.map(site => F64(origin.at(site))), chances)
   weights = web.sites().map(site => shares[Int(site)].round().to_int_clamped(0, all_grains))
   crowd.placed(web.sites(), weights).after_click(web)
 }

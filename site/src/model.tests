@@ -46,7 +46,10 @@ fn clicked(shares: Shares, on: Web) -> Shares {
     }
   }
 
-  for page in 0..pages { next[page] += jumpers / F64(pages) }
+  landings = List
+    .filled_by(pages, page => page)
+    .filter(page => on.trusted.is_empty() or on.trusted.any(site => Int(site) == page))
+  for page in landings { next[page] += jumpers / F64(landings.size) }
 
   next[..12] + [next[12..].sum()]
 }

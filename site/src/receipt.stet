@@ -5,7 +5,7 @@ import ./wording
 
 pub view Receipt(score: Score) {
   <div class="receipt" role="group" aria-label="Where the {score.site.title}’s points come from">
-    if score.contributions.is_empty() { <p>"Nothing links here, and nobody jumps."</p> }
+    if score.contributions.is_empty() { <p>{wording.why_nothing_arrives(essay.run.web)}</p> }
     <ul>
       for i, part in score.contributions key i {
         <li class.jumps={part.source == :jumps}>

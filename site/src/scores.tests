@@ -27,7 +27,7 @@ test "those stuck at a dead end are listed" {
   expect listed(tides) == [(:stuck, 750), (:link(:band), 125), (:link(:lighthouse), 0)]
 }
 
-test "every figure is close to the truth, and every link in is listed" (
+test "every figure is close to the truth, and just the ways in are listed" (
   sample: AnyWeb,
   clicks: u8,
 ) {
@@ -37,6 +37,8 @@ test "every figure is close to the truth, and every link in is listed" (
 
   for row in Scores(clicked, tried.sites()).rows {
     expect (row.points * grains_per_point - clicked.at(row.site)).abs() < grains_per_point
+    may_land = tried.jump_percent > 0 and (tried.trusted.is_empty() or tried.trusts(row.site))
+    expect row.contributions.any(part => part.source == :jumps) == may_land
     for from in Site.all {
       is_listed = row.contributions.any(part => part.source == :link(from))
       expect is_listed == tried.has_link(from, row.site)

@@ -12,7 +12,12 @@ fn released(on: Web, clicks: Int) -> Swarm {
 }
 
 test "the dots end up near the scores, though they never see them" {
-  on = each(saltby.plain, saltby.with_dead_end, saltby.rescued, saltby.with_farm)
+  on = each(saltby.plain, saltby.with_dead_end, saltby.rescued, saltby.with_farm, Web {
+    ..saltby.rescued,
+    farm: Farm { size: 30, owner: :cat, has_links_back: true },
+    trusted: [:museum],
+  })
+
   dots = released(on, 80)
   for score in Experiment(on).skipped_ahead().scores().rows {
     // That's four standard deviations at least.
@@ -20,13 +25,17 @@ test "the dots end up near the scores, though they never see them" {
   }
 }
 
-test "dots only follow links that exist, and never share a seat" (sample: AnyWeb) {
+test "dots only follow links that exist, jump where they may, and never share a seat" (
+  sample: AnyWeb,
+) {
   on = sample.web()
   dots = released(on, 2)
   expect Set.of(dots.wanderers.map(wanderer => wanderer.to)).size == 1000
   for wanderer in dots.wanderers {
     if wanderer.way == :link { expect on.has_link(wanderer.from.site, wanderer.to.site) }
-    if wanderer.way == :jump { expect on.jump_percent > 0 }
+    if wanderer.way == :jump {
+      expect on.jump_percent > 0 and (on.trusted.is_empty() or on.trusts(wanderer.to.site))
+    }
   }
 }
 

@@ -35,8 +35,14 @@ pub data Farm { size: FarmSize = 0, owner: TownSite = :coupons, has_links_back: 
 
 pub type Percent = Int where 0 <= it <= 100
 
-// `jump_percent` is how often a wanderer ignores the links, and goes to any page at random.
-pub data Web { links: List<Link>, jump_percent: Percent = 0, farm: Farm = Farm {} }
+// `jump_percent` is how often a wanderer ignores the links, and goes to a page at random. That's
+// one of the trusted pages, or any page if there are none.
+pub data Web {
+  links: List<Link>,
+  jump_percent: Percent = 0,
+  farm: Farm = Farm {},
+  trusted: List<TownSite> = [],
+}
 
 // How a wanderer came to be where it is.
 pub type Way = start | link | jump | stay
@@ -80,10 +86,14 @@ pub spec fn Web.links_out(self, from: Site) -> Int { Site.all.sum(to => @links_b
 
 // How many of the pages that a jump can land on are at this site, and in the whole web.
 pub spec fn Web.landings_on(self, site: Site) -> Int {
-  if site == :farm { Int(@farm.size) } else { 1 }
+  if @trusted.is_empty() {
+    if site == :farm { Int(@farm.size) } else { 1 }
+  } else {
+    if site != :farm and @trusted.has(site) { 1 } else { 0 }
+  }
 }
 
-pub spec fn Web.all_landings(self) -> Int { 12 + @farm.size }
+pub spec fn Web.all_landings(self) -> Int { Site.all.sum(site => @landings_on(site)) }
 
 pub spec fn Web.includes(self, site: Site) -> Bool { site != :farm or @farm.size > 0 }
 
@@ -107,6 +117,30 @@ pub fn Web.sites(self) -> List<Site> {
 
 pub fn Web.pages(self, site: Site) -> Int {
   if site == :farm { @farm.size } else { 1 }
+}
+
+pub fn Web.trusts(self, site: Site) -> Bool {
+  claim result == (site != :farm and @trusted.has(site))
+
+  @trusted.any(other => other == site)
+}
+
+// Trusts the page if it isn't trusted, and stops if it is.
+pub fn Web.trust_toggled(self, site: TownSite) -> Web {
+  claim every other: Site { result.trusts(other) == (@trusts(other) != (other == site)) }
+  claim identical(result, Web { ..self, trusted: result.trusted })
+
+  trusted = if @trusts(site) { @trusted.filter(other => other != site) } else { @trusted + [site] }
+  Web { ..self, trusted }
+}
+
+// Where jumps land.
+fn Web.landings(self) -> List<Site> {
+  claim every site: Site { result.has(site) == (@landings_on(site) > 0) }
+  claim every site in result { @pages(site) == @landings_on(site) }
+  claim result.sum(site => @pages(site)) == @all_landings() and has_no_repeats(result)
+
+  @sites().filter(site => @trusted.is_empty() or @trusts(site))
 }
 
 pub fn Web.link_count(self, from: Site, to: Site) -> Int {
@@ -175,6 +209,10 @@ pub fn Web.choices(self, from: Site) -> List<Choice> {
     if choice.way == :link { @has_link(from, choice.to) }
   }
 
+  claim every choice in result {
+    if choice.way == :jump { @jump_percent > 0 and @landings_on(choice.to) > 0 }
+  }
+
   // Nobody is sent out of the web.
   claim every choice in result { @includes(choice.to) or choice.to == from }
 
@@ -191,9 +229,9 @@ pub fn Web.choices(self, from: Site) -> List<Choice> {
 
   if @is_dead_end(from) and @jump_percent == 0 { return [Choice { to: from, way: :stay, odds: 1 }] }
 
-  // Links divide their chance among themselves, and jumps among all pages. Multiplying each by
+  // Links divide their chance among themselves, and jumps among their pages. Multiplying each by
   // the other's divisor keeps the odds whole. At a dead end only the jumps are left.
-  link_odds = (100 - @jump_percent) * @sites().sum(site => @pages(site))
+  link_odds = (100 - @jump_percent) * @landings().sum(site => @pages(site))
   jump_odds = @jump_percent * max(@link_total(from), 1)
   links = @link_choices(from, link_odds)
   jumps = @jump_choices(jump_odds)
@@ -274,5 +312,5 @@ fn Web.jump_choices(self, odds_per_page: Int) -> List<Choice> {
 
   claim are_different(result)
 
-  @sites().map(to => Choice { to, way: :jump, odds: odds_per_page * @pages(to) })
+  @landings().map(to => Choice { to, way: :jump, odds: odds_per_page * @pages(to) })
 }

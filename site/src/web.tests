@@ -40,3 +40,10 @@ test "links back are a way out of a dead end, but only while there's a farm" {
   farmed = Web { ..saltby.with_dead_end, farm: Farm { size, owner: :tides, has_links_back } }
   expect farmed.is_dead_end(:tides) == (size == 0 or not has_links_back)
 }
+
+test "jumps land evenly on the trusted pages and nowhere else, even from a dead end" {
+  on = Web { ..saltby.rescued, farm: Farm { size: 50 }, trusted: [:lighthouse, :museum] }
+  expect chance(on, each(:gazette, :farm), each(:lighthouse, :museum), :jump) == 900
+  expect chance(on, :tides, :museum, :jump) == 6_000
+  expect on.choices(:tides).map(choice => choice.to) == [:lighthouse, :museum]
+}

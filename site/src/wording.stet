@@ -60,6 +60,16 @@ pub fn source_detail(source: Source, to: Site, on: Web) -> Text {
   }
 }
 
+// Why a score has no contributions. A link is listed even if it sent nobody, and so are jumps
+// wherever they can land.
+pub fn why_nothing_arrives(on: Web) -> Str {
+  if on.jump_percent == 0 {
+    "Nothing links here, and nobody jumps."
+  } else {
+    "Nothing links here, and jumps land only on trusted pages."
+  }
+}
+
 // What adding or cutting a link does to the page that it points to, in the long run.
 pub fn effect_of(link: Link, before: Experiment, after: Experiment) -> Text {
   verb = if after.web.links.has(link) { "Added" } else { "Cut" }
