@@ -17,6 +17,7 @@
   --jump: #62dcea;
   --alarm: #ff8d85;
   --calm: #8be0a4;
+  --farm: #d3a6ff;
 
   /* How high the stage is when it sits above the essay. */
   --stacked-stage: 55svh;

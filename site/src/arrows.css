@@ -10,7 +10,8 @@ marker { fill: var(--mist); }
 }
 
 .lit .line { stroke: var(--moon); stroke-opacity: 0.85; marker-end: url(#lit-arrowhead); }
-.from-farm .line { marker-end: none; }
+.arrow .strand { marker-end: none; }
+.arrow .lane { stroke: var(--farm); stroke-opacity: 0.9; }
 .added .line { stroke: var(--calm); stroke-opacity: 0.9; }
 
 /* A wide, unseen stroke makes an arrow easy to hit. */

@@ -2,7 +2,7 @@
 import ./essay
 import ./geometry { Curve, Point, bowed, center }
 import ./saltby
-import ./web { Link, Site }
+import ./web { Link, Site, TownSite }
 import ./wiring
 
 pub view Arrows() {
@@ -11,8 +11,9 @@ pub view Arrows() {
   for link in saltby.plain.links key name(link) {
     if not essay.run.web.links.has(link) { <Severed link={link}/> }
   }
+  if essay.farm_layout is :field(owner) { <Lanes owner={owner}/> }
   for link in essay.run.web.links key name(link) { <Arrow link={link}/> }
-  if essay.run.web.has_farm() { <Fan/> }
+  if essay.farm_layout == :fan and essay.run.web.has_farm() { <Fan/> }
 }
 
 fn name(link: Link) -> Text { "{link.from.name} {link.to.name}" }
@@ -24,8 +25,8 @@ fn course(link: Link) -> Curve {
   bowed(center(link.from), center(link.to)).trimmed(edge_of(link.from), edge_of(link.to) + 6.0)
 }
 
-fn farm_course(number: Int) -> Curve {
-  bowed(geometry.farm_page(number), center(:coupons)).trimmed(8.0, edge_of(:coupons))
+fn fan_course(number: Int) -> Curve {
+  bowed(geometry.fan_page(number), center(:coupons)).trimmed(8.0, edge_of(:coupons))
 }
 
 // Where one of Saltby's own links used to be.
@@ -77,8 +78,22 @@ view Arrow(link: Link) {
 }
 
 view Fan() {
-  <Flow from={:farm} to={:coupons} tag_at={farm_course(5).at(0.2)}>
-    for number in 0..geometry.fan_pages { <path class="line" d={farm_course(number).path()}/> }
+  <Flow from={:farm} to={:coupons} tag_at={fan_course(5).at(0.2)}>
+    for number in 0..geometry.fan_pages { <path class="line strand" d={fan_course(number).path()}/> }
+  </Flow>
+}
+
+// The reader's farm's links. They can't be cut, and lie under those that can.
+view Lanes(owner: TownSite) {
+  <Lane from={:farm} to={owner} curve={geometry.lane_to(owner).trimmed(4.0, edge_of(owner) + 6.0)}/>
+  if essay.run.web.has_link(owner, :farm) {
+    <Lane from={owner} to={:farm} curve={geometry.lane_from(owner).trimmed(edge_of(owner), 10.0)}/>
+  }
+}
+
+view Lane(from: Site, to: Site, curve: Curve) {
+  <Flow from={from} to={to} tag_at={curve.at(0.5)}>
+    <path class="line lane" d={curve.path()} stroke-width={thickness(from, to)}/>
   </Flow>
 }
 

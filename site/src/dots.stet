@@ -54,7 +54,7 @@ fn paint(pen: CanvasRenderingContext2D, elapsed: F64) {
   pen.clear_rect(0, 0, geometry.width, geometry.height)
   var readers = List<Point>(), jumpers = List<Point>()
   for wanderer in essay.dots.wanderers {
-    at = flight.position(wanderer, elapsed)
+    at = flight.position(wanderer, elapsed, essay.farm_layout)
     is_in_air = 0.0 < flight.progress(wanderer, elapsed) < 1.0
     if wanderer.way == :jump and is_in_air { jumpers.push(at) } else { readers.push(at) }
   }

@@ -3,6 +3,7 @@ import extra/undo
 import ./challenges { Challenge }
 import ./chapters { Chapter }
 import ./experiment { Experiment }
+import ./geometry { FarmLayout }
 import ./saltby
 import ./swarm { Swarm }
 import ./web { Link, Percent, Site, Web }
@@ -51,6 +52,11 @@ pub live run = if @chapter == :workshop { @own_run } else { @example }
 pub live own_web = @own_run.web
 pub live scores = @run.scores()
 pub live marked = if @chapter.has_crowd { @opened } else { @guess }
+pub live farm_layout = if @chapter == :workshop and @own_web.has_farm() {
+  FarmLayout.field(@own_web.farm.owner)
+} else {
+  FarmLayout.fan
+}
 
 // The first clicks are slow enough to follow, and a crowd with far to go is then hurried along.
 pub live pace = match @run.clicks {

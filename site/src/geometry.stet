@@ -1,7 +1,7 @@
 // Where things are on the map, in the units of its viewBox.
 import math { tau }
 import ./saltby
-import ./web { Site }
+import ./web { FarmSize, Site, TownSite }
 
 pub const width = 760.0
 pub const height = 700.0
@@ -22,6 +22,8 @@ pub fn Point.minus(self, other: Point) -> Point { Point { x: @x - other.x, y: @y
 pub fn Point.times(self, factor: F64) -> Point { Point { x: @x * factor, y: @y * factor } }
 
 pub fn Point.length(self) -> F64 { (@x * @x + @y * @y).sqrt() }
+
+fn Point.sideways(self) -> Point { Point { x: @y, y: -@x } }
 
 pub fn Point.written(self) -> Text { "{@x.to_fixed(1)} {@y.to_fixed(1)}" }
 
@@ -45,12 +47,69 @@ pub table center(site: Site) -> Point {
   :farm       => Point { x: 350.0, y: 645.0 }
 }
 
+// The Coupon Hut's dozen pages fan out below it. The reader's farm can be too large for that, and
+// its owner may have no room around it, so it has a field at the foot of the map.
+pub type FarmLayout = fan | field(owner: TownSite)
+
 pub const fan_pages = saltby.with_farm.farm.size
 
-// The dozen pages of the Coupon Hut's farm fan out below it.
-pub fn farm_page(number: Int) -> Point {
+pub fn fan_page(number: Int) -> Point {
   from_middle = F64(number) - F64(fan_pages - 1) / 2.0
   center(:coupons).plus(polar(center(:farm).y - center(:coupons).y, tau / 4.0 + 0.19 * from_middle))
+}
+
+pub const field_size = Point { x: 300.0, y: 50.0 }
+
+const field_columns = 17
+
+// Where a page is from the middle of the field. They're planted in up to three rows of one length.
+pub fn field_page(number: Int, size: FarmSize) -> Point {
+  require 0 <= number < size
+
+  rows = size.ceil_div(field_columns)
+  columns = size.ceil_div(rows)
+  Point {
+    x: 17.0 * (F64(number / rows) - F64(columns - 1) / 2.0),
+    y: 15.0 * (F64(number % rows) - F64(rows - 1) / 2.0),
+  }
+}
+
+// Where the road to an owner leaves the top of the field, and how it bends to miss the other pages.
+table road_plan(owner: TownSite) -> (F64, F64) {
+  :bait       => (460.0, 0.1)
+  :bakery     => (250.0, 0.04)
+  :band       => (430.0, 0.06)
+  :cat        => (280.0, -0.1)
+  :coupons    => (220.0, 0.26)
+  :ferry      => (420.0, 0.24)
+  :forum      => (290.0, -0.02)
+  :gazette    => (220.0, 0.2)
+  :lighthouse => (215.0, 0.28)
+  :museum     => (230.0, 0.0)
+  :tavern     => (485.0, -0.36)
+  :tides      => (220.0, 0.14)
+  :farm       => panic("The farm has a town page for its owner.")
+}
+
+// One arrow stands for all of the field's links, and one beside it for all the links back.
+pub fn lane_to(owner: TownSite) -> Curve { lane(owner, 7.0) }
+
+pub fn lane_from(owner: TownSite) -> Curve {
+  there = lane(owner, -7.0)
+  Curve { ..there, start: there.end, end: there.start }
+}
+
+fn lane(owner: TownSite, from_middle: F64) -> Curve {
+  (gate, bend) = road_plan(owner)
+  road =
+    bowed(Point { x: gate, y: center(:farm).y - field_size.y / 2.0 }, center(owner), bend: bend)
+  gap = road.end.minus(road.start)
+  shift = gap.sideways().times(from_middle / gap.length())
+  Curve {
+    start: road.start.plus(shift),
+    control: road.control.plus(shift),
+    end: road.end.plus(shift),
+  }
 }
 
 // A label is just outside its crowd, on a side that's clear of Saltby's arrows.
@@ -74,10 +133,9 @@ pub fn crowd_radius(wanderers: Int) -> F64 {
 pub data Curve { start: Point, control: Point, end: Point }
 
 // A link bows to one side, so that the link coming back doesn't lie on top of it.
-pub fn bowed(start: Point, end: Point) -> Curve {
+pub fn bowed(start: Point, end: Point, bend: F64 = 0.1) -> Curve {
   gap = end.minus(start)
-  sideways = Point { x: gap.y, y: -gap.x }
-  Curve { start, control: start.plus(gap.times(0.5)).plus(sideways.times(0.1)), end }
+  Curve { start, control: start.plus(gap.times(0.5)).plus(gap.sideways().times(bend)), end }
 }
 
 pub fn Curve.trimmed(self, at_start: F64, at_end: F64) -> Curve {

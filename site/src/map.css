@@ -14,7 +14,7 @@
 
 .site { cursor: pointer; outline: none; }
 .editable { touch-action: none; }
-.editable .site { cursor: grab; }
+.editable .site:not(.site-farm) { cursor: grab; }
 .reach { fill: transparent; }
 
 .halo {
@@ -32,6 +32,7 @@
   transition: fill 0.2s;
 }
 
+.field { stroke: var(--farm); stroke-opacity: 0.9; }
 .dead-end .halo { stroke: var(--alarm); stroke-opacity: 1; stroke-width: 2.5; }
 .aimed-at .halo { stroke: var(--calm); stroke-opacity: 1; stroke-width: 3; }
 .emblem { color: var(--moon); font-size: 22px; }

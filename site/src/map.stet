@@ -3,9 +3,9 @@ import icons { Icon }
 import ./arrows { Arrows }
 import ./dots { Dots }
 import ./essay
-import ./geometry { badge_radius, center, crowd_radius }
+import ./geometry { badge_radius, center, crowd_radius, field_size }
 import ./portraits
-import ./web { Site }
+import ./web { FarmSize, Site }
 import ./wiring
 
 pub view WebMap() {
@@ -46,7 +46,11 @@ view Place(site: Site) {
     on.keydown.enter={essay.choose(site)}
     on.keydown.space.prevent={essay.choose(site)}
   >
-    if site == :farm { <FarmPages/> } else { <Badge site={site} points={@points}/> }
+    match (site, essay.farm_layout) {
+      (:farm, :fan) => <FanPages/>
+      (:farm, :field(_)) => <Field size={essay.run.web.farm.size}/>
+      else => <Badge site={site} points={@points}/>
+    }
     <text style.translate="{@label.x}px {@label.y}px">
       {site.title}
       if essay.chapter.has_crowd { " " <tspan>"{@points}"</tspan> }
@@ -63,10 +67,19 @@ view Badge(site: Site, points: Int) {
   </g>
 }
 
-view FarmPages() {
+view FanPages() {
   for number in 0..geometry.fan_pages {
-    at = geometry.farm_page(number).minus(center(:farm))
+    at = geometry.fan_page(number).minus(center(:farm))
     <circle class="halo" cx={at.x} cy={at.y} r="13"/>
     <rect class="disc" x={at.x - 6.0} y={at.y - 8.0} width="12" height="16" rx="3"/>
+  }
+}
+
+view Field(size: FarmSize) {
+  corner = field_size.times(-0.5)
+  <rect class="halo field" x={corner.x} y={corner.y} width={field_size.x} height={field_size.y} rx="8"/>
+  for number in 0..size {
+    at = geometry.field_page(number, size)
+    <rect class="disc" x={at.x - 4.5} y={at.y - 6.0} width="9" height="12" rx="2"/>
   }
 }

@@ -27,7 +27,7 @@ pub fn begin(from: Site, event: PointerEvent) {
   if @drag is some(held) and held.pointer != event.id { return }
 
   @is_click_spent = false
-  if @is_allowed and event.button == 0 {
+  if @is_allowed and from != :farm and event.button == 0 {
     @drag = Drag { pointer: event.id, from, pressed_at: on_screen(event) }
   }
 }
