@@ -65,4 +65,8 @@ article h2 { font-size: 1.75em; line-height: 1.1; }
 /* An aside whose words change keeps its height, so that the essay doesn't shift. */
 .aside:is([role="status"], .trail) { min-height: 6rem; }
 
+.slider { grid-template-columns: 1fr; margin: 0; font-size: inherit; }
+.slider span { display: flex; justify-content: space-between; }
+.slider input { width: 100%; margin: 0; }
+
 .footnote { color: var(--muted-foreground); font: 0.82rem / 1.45 var(--font-sans); }

@@ -147,7 +147,7 @@ fn after(step: Step, tab: BrowserTab, take run: Experiment) -> Experiment {
       run.rewired(run.web.toggled(Link { from, to }))
     }
     :jumps(jump_percent) => {
-      tab.type(css("#chapter-workshop input"), "{jump_percent}")
+      tab.type(css(reading.jump_slider), "{jump_percent}")
       run.rewired(Web { ..run.web, jump_percent })
     }
   }

@@ -6,7 +6,7 @@ import ./experiment { Experiment }
 import ./geometry { FarmLayout }
 import ./saltby
 import ./swarm { Swarm }
-import ./web { Link, Percent, Site, Web }
+import ./web { Farm, FarmSize, Link, Percent, Site, Web }
 import ./wording
 
 const first_stop = Site.cat
@@ -44,12 +44,17 @@ var example = Chapter.guess.opening()
 // The reader's own waits while other chapters have the stage. Its crowd is kept with its web, since
 // the outcome can depend on both.
 pub var own_run = Chapter.workshop.opening()
-pub var edits = undo.History<List<Link>>.new()
+var edits = undo.History<Web>.new()
+
+// The reader's web as it was when the sweep of the farm's slider that's under way began.
+var sweep_start: Web? = none
+
 pub var notice: Text = invitation
 pub var solved = Set<Challenge>()
 
 pub live run = if @chapter == :workshop { @own_run } else { @example }
 pub live own_web = @own_run.web
+pub live can_undo = @edits.can_undo() or (@sweep_start is some(before) and before.farm != @own_web.farm)
 pub live scores = @run.scores()
 pub live marked = if @chapter.has_crowd { @opened } else { @guess }
 pub live farm_layout = if @chapter == :workshop and @own_web.has_farm() {
@@ -131,31 +136,52 @@ pub fn add_link(link: Link) {
 pub fn toggle_link(link: Link) {
   enter(:workshop)
   before = @run.skipped_ahead()
-  @edits.record(@own_web.links)
-  rewire(@own_web.toggled(link))
+  edit_web(@own_web.toggled(link))
   @opened = link.to
   @pane = :map
   @notice = wording.effect_of(link, before, @run.skipped_ahead())
 }
 
-pub fn undo_edit() {
+pub fn set_farm(farm: Farm) { edit_web(Web { ..@own_web, farm }) }
+
+// The web follows the slider all the way, but Undo only hears of it when the sweep ends.
+pub fn sweep_farm_to(size: FarmSize) {
   enter(:workshop)
-  var links = copy @own_web.links
-  @edits.undo(edit links)
-  rewire(Web { ..@own_web, links })
-  @notice = "Your last change to the links is undone."
+  if @sweep_start is none { @sweep_start = @own_web }
+  rewire(Web { ..@own_web, farm: Farm { ..@own_web.farm, size } })
 }
 
-pub fn restore_links() {
+pub fn end_sweep() {
+  before = @sweep_start.take() else return
+  if before.farm != @own_web.farm { @edits.record(before) }
+}
+
+pub fn undo_edit() {
   enter(:workshop)
-  @edits.record(@own_web.links)
-  rewire(Web { ..@own_web, links: saltby.plain.links })
-  @notice = "Saltby’s links are as they were."
+  end_sweep()
+  var earlier = copy @own_web
+  @edits.undo(edit earlier)
+  rewire(Web { ..earlier, jump_percent: @own_web.jump_percent })
+  @notice = "Your last change is undone."
+}
+
+pub fn restore_saltby() {
+  edit_web(Web { ..saltby.plain, jump_percent: @own_web.jump_percent })
+  @notice = "Saltby is as it was, with no farm and no trust."
+}
+
+// Makes a change that Undo can take back.
+fn edit_web(changed: Web) {
+  enter(:workshop)
+  end_sweep()
+  @edits.record(@own_web)
+  rewire(changed)
 }
 
 fn rewire(changed: Web) {
   @dots.carry_over(@run.web, changed)
   put_on_stage(@run.rewired(changed))
+  if @opened == :farm and not changed.has_farm() { @opened = none }
   @notice = invitation
   @dots.click(changed)
   take_note()

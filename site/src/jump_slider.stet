@@ -6,7 +6,7 @@ import ./web { Percent }
 pub view JumpSlider(chapter: Chapter, most: Percent = 100) {
   live percent = essay.jump_percent_in(chapter)
 
-  <label>
+  <label class="slider">
     <span>"Chance of a random jump " <strong>"{@percent}%"</strong></span>
     <input
       type="range"

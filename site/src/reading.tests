@@ -3,6 +3,8 @@ import test_tabs { BrowserTab, css, open_tab }
 import ./chapters { Chapter }
 import ./web { Site }
 
+pub const jump_slider = "#chapter-workshop .tools input"
+
 pub fn go_to(tab: BrowserTab, chapter: Chapter) { tab.click("{chapter.number()}. {chapter.title}") }
 
 // The page with the crowd paused, so that it only moves when the test says so.

@@ -28,6 +28,11 @@ fn leaves_circle(link: Link) -> Bool {
   link.from is :band | :tavern and link.to is not :band | :tavern
 }
 
+// Whether there's nothing for restoring Saltby to do.
+pub fn is_untouched(on: Web) -> Bool {
+  changes(on).is_empty() and on.farm == plain.farm and on.trusted.is_empty()
+}
+
 // The links that a web has gained or lost since it was Saltby's.
 pub fn changes(rewired: Web) -> List<Link> {
   gained = rewired.links.filter(link => not plain.links.has(link))

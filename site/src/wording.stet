@@ -81,3 +81,14 @@ pub fn effect_of(link: Link, before: Experiment, after: Experiment) -> Text {
   if before.status != :settled { return "{outlook}." }
   if now == was { "{outlook}, as before." } else { "{outlook}, instead of {was}." }
 }
+
+pub fn farm_worth(run: Experiment) -> Text {
+  worth = run.farm_worth() else {
+    why = if run.status is :oscillating(_) { "the shares" } else { "without it the shares would" }
+    return "The farm’s worth is withheld, since {why} keep oscillating."
+  }
+
+  unit = if worth.points().abs() == 1 { "point" } else { "points" }
+  outlook = "The {run.web.farm.owner.title} settles at {worth.with_farm} with it"
+  "The farm is worth {worth.points()} {unit}. {outlook}, and {worth.without_farm} without."
+}

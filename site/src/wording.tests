@@ -32,3 +32,16 @@ test "a contribution gives its true count of links" {
   no_other_link = Web { ..on, links: saltby.with_dead_end.links }
   expect source_detail(:link(:tides), :farm, no_other_link) == details[2]
 }
+
+test "a worth that's withheld says which web would oscillate" {
+  on = Web { ..saltby.with_circle, farm: Farm { size: 1, owner: :band } }
+  expect farm_worth(Experiment(on))
+    == "The farm’s worth is withheld, since the shares keep oscillating."
+
+  // The Band and the Cat Blog balance the Tavern and the farm, until the farm joins the Band.
+  pairs: List<(Site, Site)> = [(:band, :tavern), (:tavern, :band), (:cat, :tavern)]
+  links = pairs.map(((from, to)) => Link { from, to })
+  balanced = Web { links, farm: Farm { ..on.farm, has_links_back: true } }
+  expect farm_worth(Experiment(balanced))
+    == "The farm’s worth is withheld, since without it the shares would keep oscillating."
+}

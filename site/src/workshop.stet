@@ -5,6 +5,7 @@ import ./essay
 import ./jump_slider { JumpSlider }
 import ./saltby
 import ./scrolling { Passage }
+import ./spam
 import ./web { Link, Site, town }
 
 pub view Workshop() {
@@ -20,18 +21,19 @@ pub view Workshop() {
       <p class="notice" role="status">{essay.notice}</p>
       <JumpSlider chapter={:workshop}/>
       <div class="row">
-        <button class="small" disabled={not essay.edits.can_undo()} on.click={essay.undo_edit()}>
+        <button class="small" disabled={not essay.can_undo} on.click={essay.undo_edit()}>
           <Icon name={icons.undo_2}/> "Undo"
         </button>
         <button
           class="small"
-          disabled={saltby.changes(essay.own_web).is_empty()}
-          on.click={essay.restore_links()}
+          disabled={saltby.is_untouched(essay.own_web)}
+          on.click={essay.restore_saltby()}
         >
-          "Restore Saltby’s links"
+          "Restore Saltby"
         </button>
       </div>
     </div>
+    <spam.Farming/>
     <Challenges/>
   </Passage>
 }

@@ -1,6 +1,6 @@
 import test_tabs { BrowserTab, css }
 import ./geometry { bowed, center, label_offset }
-import ./reading { go_to, numbers, paused_at, points, receipt }
+import ./reading { go_to, jump_slider, numbers, paused_at, points, receipt }
 import ./web { town }
 
 with test_tabs
@@ -126,18 +126,18 @@ test "the picker adds and cuts, and refuses a link from a page to itself" {
   tab.click("Add this link")
   expect tab.count(css(".arrow.from-cat.to-museum")) == 1
   tab.click("Cut this link")
-  expect arrows(tab) == 22 and tab.is_disabled("Restore Saltby’s links")
+  expect arrows(tab) == 22 and tab.is_disabled("Restore Saltby")
 }
 
 test "the reader's web waits for them, and restoring it can be undone" {
   tab = paused_at(:workshop)
   tab.click("Add this link")
-  tab.type(css("#chapter-workshop input"), "40")
+  tab.type(css(jump_slider), "40")
   go_to(tab, :crowd)
   expect arrows(tab) == 22
   go_to(tab, :workshop)
-  expect arrows(tab) == 23 and tab.value(css("#chapter-workshop input")) == "40"
-  tab.click("Restore Saltby’s links")
+  expect arrows(tab) == 23 and tab.value(css(jump_slider)) == "40"
+  tab.click("Restore Saltby")
   expect arrows(tab) == 22
   tab.click("Undo")
   expect arrows(tab) == 23
@@ -162,7 +162,7 @@ test "a circle of the reader's own is never ranked either" {
     tab.click(css(".picker button"))
   }
 
-  tab.type(css("#chapter-workshop input"), "0")
+  tab.type(css(jump_slider), "0")
   tab.click("Skip ahead")
   expect tab.is_visible("The shares keep oscillating") and tab.count(css(".rank")) == 0
   expect tab.has_text(css(".solved"), "oscillate forever")
@@ -172,7 +172,7 @@ test "a circle of the reader's own is never ranked either" {
 test "a web that the reader made oscillate isn't ranked when they come back to it" {
   set_time_limit(120s)
   tab = paused_at(:workshop)
-  tab.type(css("#chapter-workshop input"), "0")
+  tab.type(css(jump_slider), "0")
 
   // This cuts the Tavern and the Band off. An even spread would give them equal crowds.
   cuts: List<(Site, Site)> = [

@@ -1,0 +1,68 @@
+// The part of the workshop in which the reader builds a link farm, and then beats it.
+import ./essay
+import ./web { Farm, largest_farm, town }
+import ./wording
+
+live farm = essay.own_web.farm
+
+pub view Farming() {
+  <h3>"Build a link farm"</h3>
+  <p>
+    "The Coupon Hut’s farm lost because it let its readers go. A better spammer closes the circle. "
+    "If the owner " <b>"links back"</b> " to every page of its farm, then every jumper that the "
+    "farm catches goes round and round, and is counted on each lap. Try it for the Cat Blog."
+  </p>
+  <div class="aside settings">
+    <label class="owner">
+      "Farm’s owner"
+      <select value={@farm.owner} on.change={essay.set_farm(Farm { ..@farm, owner: value })}>
+        for site in town { <option value={site.name}>{site.title}</option> }
+      </select>
+    </label>
+    <SizeSlider/>
+    <label>
+      <input
+        type="checkbox"
+        role="switch"
+        checked={@farm.has_links_back}
+        on.change={essay.set_farm(Farm { ..@farm, has_links_back: checked })}
+      />
+      "The owner links back"
+    </label>
+    <p class="effect worth" role="status">
+      if essay.own_web.has_farm() {
+        {wording.farm_worth(essay.own_run)}
+      } else {
+        "There’s no farm. Give it some pages."
+      }
+    </p>
+  </div>
+}
+
+// A sweep lasts until the pointer or the key is let go. `change` alone can't tell: it comes with
+// each repeat of a held key, and doesn't come after a drag that ends where it began.
+view SizeSlider() {
+  var is_key_down = false
+
+  fn let_go() {
+    @is_key_down = false
+    essay.end_sweep()
+  }
+
+  <label class="slider">
+    <span>"Pages in the farm " <strong>"{@farm.size}"</strong></span>
+    <input
+      type="range"
+      aria-label="Pages in the farm"
+      min="0"
+      max={largest_farm}
+      value={@farm.size}
+      on.input={essay.sweep_farm_to(value)}
+      on.change={if not @is_key_down { let_go() }}
+      on.keydown={@is_key_down = true}
+      on.keyup={let_go()}
+      on.pointerup={let_go()}
+      on.blur={let_go()}
+    />
+  </label>
+}

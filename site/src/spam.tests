@@ -1,0 +1,184 @@
+import test_tabs { BrowserTab, css }
+import ./geometry { center }
+import ./reading { go_to, jump_slider, numbers, paused_at, points, receipt, toggle_score }
+import ./web { Site }
+
+with test_tabs
+
+const size_slider = "Pages in the farm"
+const links_back = "The owner links back"
+const drawing = ".map > svg"
+
+fn with_farm(owner: Site, size: Int) -> BrowserTab {
+  tab = paused_at(:workshop)
+  tab.type("Farm’s owner", owner.title)
+  tab.type(size_slider, "{size}")
+  tab
+}
+
+fn settle(tab: BrowserTab) {
+  if tab.is_enabled("Skip ahead") { tab.click("Skip ahead") }
+}
+
+// The Cat Blog's farm of twelve, with links back, once it has settled.
+fn winning_farm() -> BrowserTab {
+  tab = with_farm(:cat, 12)
+  tab.click(links_back)
+  settle(tab)
+  tab
+}
+
+fn row(tab: BrowserTab, site: Site) -> Text { tab.texts(css(".score-{site.name} .summary"))[0] }
+
+fn worth(tab: BrowserTab) -> Text { tab.texts(css(".worth"))[0] }
+
+fn toggle_link(tab: BrowserTab, from: Site, to: Site) {
+  tab.type("Link from", from.title)
+  tab.type("Link to", to.title)
+  tab.click(css(".picker button"))
+}
+
+fn farm_settings(tab: BrowserTab) -> (Text, Text, Bool) {
+  (tab.value("Farm’s owner"), tab.value(size_slider), tab.is_checked(links_back))
+}
+
+test "a farm of twelve for the Coupon Hut has the figures of “One against a dozen”" {
+  tab = with_farm(:coupons, 12)
+  settle(tab)
+  own = tab.texts(css(".summary"))
+  expect [own[0], own[1], own[12]] == ["1 Gazette 230", "2 Coupon Hut 149", "Link Farm 75"]
+  expect worth(tab)
+    == "The farm is worth 26 points. The Coupon Hut settles at 149 with it, and 123 without."
+  go_to(tab, :farm)
+  settle(tab)
+  expect tab.texts(css(".summary")) == own
+}
+
+test "links back put the Cat Blog first, and the receipts and arrows count them" {
+  tab = with_farm(:cat, 12)
+  settle(tab)
+  expect row(tab, :cat) == "5 Cat Blog 78"
+    and worth(tab).starts_with("The farm is worth 55 points.")
+  expect tab.count(css(".site-farm .disc")) == 12 and tab.count(css(".arrow.to-farm")) == 0
+
+  tab.click(links_back)
+  settle(tab)
+  expect row(tab, :cat) == "1 Cat Blog 227"
+    and worth(tab).starts_with("The farm is worth 204 points.")
+  toggle_score(tab, :cat)
+  expect receipt(tab)
+    == ["Link Farm all 12 links 215", "Random jumps 6", "Forum 1 of its 3 links 6"]
+  expect numbers(tab, ".arrow.from-farm.to-cat text") == [215]
+  tab.click("Link Farm on the map")
+  expect tab.texts(css(".summary"))[12] == "Link Farm 253"
+  expect receipt(tab) == ["Cat Blog 12 of its 13 links 178", "Random jumps 75"]
+  expect numbers(tab, ".arrow.from-cat.to-farm text") == [178]
+  expect tab.count(css(".course-farm.marked")) == 1
+}
+
+test "a farm that's removed leaves its wanderers with its owner, and Undo brings it back" {
+  tab = winning_farm()
+  toggle_score(tab, :farm)
+  tab.press_in(size_slider, "home")
+  expect points(tab).size == 12 and points(tab).sum() == 1000
+  expect row(tab, :coupons) == "Coupon Hut 467" and worth(tab).starts_with("There’s no farm.")
+  expect tab.count(css(".site-farm, .from-farm, .to-farm, .course-farm, .open")) == 0
+  toggle_score(tab, :cat)
+  expect receipt(tab) == ["Random jumps 12", "Forum 1 of its 3 links 6"]
+
+  settle(tab)
+  expect (row(tab, :gazette), row(tab, :cat)) == ("1 Gazette 230", "12 Cat Blog 23")
+  tab.click("Undo")
+  expect farm_settings(tab) == ("cat", "12", true)
+  settle(tab)
+  expect row(tab, :cat) == "1 Cat Blog 227"
+}
+
+test "restoring Saltby sends the farm's wanderers to the owner that it had, and can be undone" {
+  tab = winning_farm()
+  tab.click("Restore Saltby")
+  expect row(tab, :coupons) == "Coupon Hut 467"
+  expect farm_settings(tab) == ("coupons", "0", false) and tab.is_disabled("Restore Saltby")
+  tab.click("Undo")
+  expect farm_settings(tab) == ("cat", "12", true)
+}
+
+test "Undo takes back one change at a time, and leaves the chance of a jump alone" {
+  tab = winning_farm()
+  toggle_link(tab, :gazette, :cat)
+  tab.type(css(jump_slider), "40")
+  tab.click("Undo")
+  expect tab.count(css(".from-gazette.to-cat")) == 0 and farm_settings(tab) == ("cat", "12", true)
+  for earlier in [("cat", "12", false), ("cat", "0", false), ("coupons", "0", false)] {
+    tab.click("Undo")
+    expect farm_settings(tab) == earlier
+  }
+
+  expect tab.is_disabled("Undo") and tab.value(css(jump_slider)) == "40"
+}
+
+// Drags the slider's thumb through these fractions of its length.
+fn sweep(tab: BrowserTab, stops: [F64], is_touch: Bool) {
+  tab.focus(size_slider)
+  box = tab.bounding_box(size_slider)
+  for i, stop in stops {
+    (x, y) = (8.0 + stop * (box.width - 16.0), box.height / 2.0)
+    match (is_touch, i) {
+      (true, 0) => tab.finger_down(size_slider, x, y)
+      (true, _) => tab.finger_move(size_slider, x, y)
+      else => tab.point_at(size_slider, x, y)
+    }
+
+    if i == 0 and not is_touch { tab.pointer_down() }
+  }
+
+  if is_touch { tab.finger_up() } else { tab.pointer_up() }
+}
+
+test "one sweep of the slider is one change, and one that ends where it began is none" {
+  is_touch = each(false, true)
+  tab = paused_at(:workshop)
+  sweep(tab, [0.0, 0.3, 0.0], is_touch)
+  expect tab.is_disabled("Undo")
+  sweep(tab, [0.0, 0.2, 0.6, 1.0], is_touch)
+  sweep(tab, [1.0, 0.7, 0.5], is_touch)
+  expect tab.value(size_slider) == "25"
+  tab.click("Undo")
+  expect tab.value(size_slider) == "50"
+  tab.click("Undo")
+  expect tab.value(size_slider) == "0" and tab.is_disabled("Undo")
+}
+
+test "a key that's held on the slider is one sweep" {
+  tab = paused_at(:workshop)
+  tab.focus(size_slider)
+  tab.key_down("right")
+  for _ in 0..4 { tab.key_repeat("right") }
+
+  tab.key_up("right")
+  tab.press("right")
+  expect tab.value(size_slider) == "6"
+  tab.click("Undo")
+  expect tab.value(size_slider) == "5"
+  tab.click("Undo")
+  expect tab.value(size_slider) == "0" and tab.is_disabled("Undo")
+}
+
+test "the farm's links can't be drawn or cut on the map" {
+  tab = winning_farm()
+  for (from, to) in [(Site.farm, Site.gazette), (Site.gazette, Site.farm)] {
+    tab.point_at(css(drawing), center(from).x, center(from).y)
+    tab.pointer_down()
+    tab.point_at(css(drawing), center(to).x, center(to).y)
+    tab.pointer_up()
+  }
+
+  for lane in [geometry.lane_to(:cat), geometry.lane_from(:cat)] {
+    tab.point_at(css(drawing), lane.at(0.5).x, lane.at(0.5).y)
+    tab.pointer_down()
+    tab.pointer_up()
+  }
+
+  expect tab.count(css(".arrow")) == 24 and tab.count(css(".cutter")) == 22
+  expect row(tab, :cat) == "1 Cat Blog 227"
+}
