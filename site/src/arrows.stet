@@ -8,6 +8,7 @@ import ./wiring
 pub view Arrows() {
   <Arrowhead id="arrowhead"/>
   <Arrowhead id="lit-arrowhead"/>
+  <Arrowhead id="lane-arrowhead" size={20}/>
   for link in saltby.plain.links key name(link) {
     if not essay.run.web.links.has(link) { <Severed link={link}/> }
   }
@@ -40,13 +41,13 @@ view Severed(link: Link) {
   </g>
 }
 
-view Arrowhead(...marker) {
+view Arrowhead(size: Int = 15, ...marker) {
   <marker
     viewBox="0 0 10 10"
     refX="6"
     refY="5"
-    markerWidth="15"
-    markerHeight="15"
+    markerWidth={size}
+    markerHeight={size}
     markerUnits="userSpaceOnUse"
     orient="auto"
     ...
@@ -79,20 +80,34 @@ view Arrow(link: Link) {
 
 view Fan() {
   <Flow from={:farm} to={:coupons} tag_at={fan_course(5).at(0.2)}>
-    for number in 0..geometry.fan_pages { <path class="line strand" d={fan_course(number).path()}/> }
+    for number in 0..geometry.fan_pages {
+      <path class="line strand" d={fan_course(number).path()}/>
+    }
   </Flow>
 }
 
 // The reader's farm's links. They can't be cut, and lie under those that can.
 view Lanes(owner: TownSite) {
-  <Lane from={:farm} to={owner} curve={geometry.lane_to(owner).trimmed(4.0, edge_of(owner) + 6.0)}/>
-  if essay.run.web.has_link(owner, :farm) {
-    <Lane from={owner} to={:farm} curve={geometry.lane_from(owner).trimmed(edge_of(owner), 10.0)}/>
+  live there = geometry.lane_to(owner).trimmed(4.0, edge_of(owner) + 9.0)
+  live back = geometry.lane_from(owner).trimmed(edge_of(owner), 12.0)
+
+  // Both tags go by the field, where no page's name can be in their way.
+  live by_field = min(45.0 / @there.end.minus(@there.start).length(), 0.5)
+
+  // The lit lane is drawn last, so that the other doesn't cross its tag.
+  live senders: List<Site> = if essay.marked == :farm { [:farm, owner] } else { [owner, :farm] }
+
+  for from in @senders key from.name {
+    if from == :farm {
+      <Lane from={from} to={owner} curve={@there} tag_at={@by_field}/>
+    } else if essay.run.web.has_link(from, :farm) {
+      <Lane from={from} to={:farm} curve={@back} tag_at={1.0 - @by_field}/>
+    }
   }
 }
 
-view Lane(from: Site, to: Site, curve: Curve) {
-  <Flow from={from} to={to} tag_at={curve.at(0.5)}>
+view Lane(from: Site, to: Site, curve: Curve, tag_at: F64) {
+  <Flow from={from} to={to} tag_at={curve.at(tag_at)}>
     <path class="line lane" d={curve.path()} stroke-width={thickness(from, to)}/>
   </Flow>
 }

@@ -95,7 +95,8 @@ pub fn Crowd.carried_over(self, before: Web, after: Web) -> Crowd {
   claim if is_removed {
     every site in town {
       arriving(result.moves, site)
-        == arriving(@moves, site) + if site == before.farm.owner { arriving(@moves, :farm) } else { 0 }
+        == arriving(@moves, site)
+          + if site == before.farm.owner { arriving(@moves, :farm) } else { 0 }
     }
   }
 
@@ -105,7 +106,11 @@ pub fn Crowd.carried_over(self, before: Web, after: Web) -> Crowd {
 
   owner = before.farm.owner
   Crowd {
-    moves: @moves.map(move => if move.to == :farm { Move { ..move, to: owner, way: :start } } else { move }),
+    moves: @moves.map(move => if move.to == :farm {
+      Move { ..move, to: owner, way: :start }
+    } else {
+      move
+    }),
   }
 }
 

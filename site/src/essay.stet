@@ -6,7 +6,7 @@ import ./experiment { Experiment }
 import ./geometry { FarmLayout }
 import ./saltby
 import ./swarm { Swarm }
-import ./web { Farm, FarmSize, Link, Percent, Site, Web }
+import ./web { Farm, FarmSize, Link, Percent, Site, TownSite, Web }
 import ./wording
 
 const first_stop = Site.cat
@@ -54,9 +54,13 @@ pub var solved = Set<Challenge>()
 
 pub live run = if @chapter == :workshop { @own_run } else { @example }
 pub live own_web = @own_run.web
-pub live can_undo = @edits.can_undo() or (@sweep_start is some(before) and before.farm != @own_web.farm)
+
+pub live can_undo =
+  @edits.can_undo() or (@sweep_start is some(before) and before.farm != @own_web.farm)
+
 pub live scores = @run.scores()
 pub live marked = if @chapter.has_crowd { @opened } else { @guess }
+
 pub live farm_layout = if @chapter == :workshop and @own_web.has_farm() {
   FarmLayout.field(@own_web.farm.owner)
 } else {
@@ -143,6 +147,8 @@ pub fn toggle_link(link: Link) {
 }
 
 pub fn set_farm(farm: Farm) { edit_web(Web { ..@own_web, farm }) }
+
+pub fn toggle_trust(site: TownSite) { edit_web(@own_web.trust_toggled(site)) }
 
 // The web follows the slider all the way, but Undo only hears of it when the sweep ends.
 pub fn sweep_farm_to(size: FarmSize) {

@@ -5,8 +5,9 @@ import ./swarm { Seat, Wanderer }
 // Seats that are this far apart pack evenly, as a sunflower's seeds do.
 const golden_angle = 2.39996323
 
-// Steps of these fractions of its sides fill a rectangle as evenly.
+// Steps of these fractions of its sides fill a square as evenly, and the field is six squares.
 const even_steps = Point { x: 0.754877666, y: 0.569840291 }
+const squares = 6
 
 // Each wanderer is in the air for this much of the time between clicks.
 const airborne = 0.5
@@ -57,9 +58,10 @@ fn offset(seat: Seat, layout: FarmLayout) -> Point {
     return around_page(seat.number / geometry.fan_pages).times(0.5)
   }
 
-  steps = even_steps.times(F64(seat.number + 1))
+  steps = even_steps.times(F64(seat.number / squares + 1))
+  across = (F64(seat.number % squares) + steps.x - steps.x.floor()) / F64(squares)
   Point {
-    x: (steps.x - steps.x.round()) * (geometry.field_size.x - 6.0),
+    x: (across - 0.5) * (geometry.field_size.x - 6.0),
     y: (steps.y - steps.y.round()) * (geometry.field_size.y - 6.0),
   }
 }

@@ -76,26 +76,26 @@ pub fn field_page(number: Int, size: FarmSize) -> Point {
 
 // Where the road to an owner leaves the top of the field, and how it bends to miss the other pages.
 table road_plan(owner: TownSite) -> (F64, F64) {
-  :bait       => (460.0, 0.1)
-  :bakery     => (250.0, 0.04)
-  :band       => (430.0, 0.06)
-  :cat        => (280.0, -0.1)
+  :bait       => (440.0, 0.16)
+  :bakery     => (480.0, -0.22)
+  :band       => (450.0, 0.08)
+  :cat        => (280.0, -0.18)
   :coupons    => (220.0, 0.26)
-  :ferry      => (420.0, 0.24)
+  :ferry      => (440.0, 0.24)
   :forum      => (290.0, -0.02)
   :gazette    => (220.0, 0.2)
   :lighthouse => (215.0, 0.28)
   :museum     => (230.0, 0.0)
-  :tavern     => (485.0, -0.36)
+  :tavern     => (425.0, 0.28)
   :tides      => (220.0, 0.14)
   :farm       => panic("The farm has a town page for its owner.")
 }
 
 // One arrow stands for all of the field's links, and one beside it for all the links back.
-pub fn lane_to(owner: TownSite) -> Curve { lane(owner, 7.0) }
+pub fn lane_to(owner: TownSite) -> Curve { lane(owner, 8.0) }
 
 pub fn lane_from(owner: TownSite) -> Curve {
-  there = lane(owner, -7.0)
+  there = lane(owner, -8.0)
   Curve { ..there, start: there.end, end: there.start }
 }
 

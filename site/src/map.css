@@ -32,10 +32,12 @@
   transition: fill 0.2s;
 }
 
-.field { stroke: var(--farm); stroke-opacity: 0.9; }
+.field, .field ~ .disc { stroke: var(--farm); stroke-opacity: 0.9; }
 .dead-end .halo { stroke: var(--alarm); stroke-opacity: 1; stroke-width: 2.5; }
 .aimed-at .halo { stroke: var(--calm); stroke-opacity: 1; stroke-width: 3; }
 .emblem { color: var(--moon); font-size: 22px; }
+.trust-mark { color: var(--night); font-size: 30px; }
+.trust-mark :global(svg) { fill: var(--jump); }
 .site:hover .disc { stroke: var(--moon); }
 .site:focus-visible .halo { stroke: var(--moon); stroke-opacity: 1; stroke-width: 3; }
 .site[aria-pressed="true"] .disc { fill: var(--moon); stroke: var(--moon); }

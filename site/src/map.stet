@@ -29,6 +29,7 @@ pub view WebMap() {
 
 view Place(site: Site) {
   live points = essay.shown_at(site)
+  live is_trusted = essay.run.web.trusts(site)
   live label = geometry.label_offset(site, @points)
 
   <g
@@ -38,7 +39,7 @@ view Place(site: Site) {
     transform="translate({center(site).written()})"
     role="button"
     tabindex="0"
-    aria-label="{site.title} on the map"
+    aria-label="{site.title} on the map{if @is_trusted { ", trusted" } else { "" }}"
     aria-pressed={essay.marked == site}
     on.pointerdown={wiring.begin(site, event)}
     on.pointermove={}
@@ -51,6 +52,7 @@ view Place(site: Site) {
       (:farm, :field(_)) => <Field size={essay.run.web.farm.size}/>
       else => <Badge site={site} points={@points}/>
     }
+    if @is_trusted { <TrustMark/> }
     <text style.translate="{@label.x}px {@label.y}px">
       {site.title}
       if essay.chapter.has_crowd { " " <tspan>"{@points}"</tspan> }
@@ -67,6 +69,12 @@ view Badge(site: Site, points: Int) {
   </g>
 }
 
+view TrustMark() {
+  <g class="trust-mark" transform="translate(6 -36)">
+    <Icon name={portraits.trust_mark} width="30" height="30"/>
+  </g>
+}
+
 view FanPages() {
   for number in 0..geometry.fan_pages {
     at = geometry.fan_page(number).minus(center(:farm))
@@ -77,7 +85,15 @@ view FanPages() {
 
 view Field(size: FarmSize) {
   corner = field_size.times(-0.5)
-  <rect class="halo field" x={corner.x} y={corner.y} width={field_size.x} height={field_size.y} rx="8"/>
+
+  <rect
+    class="halo field"
+    x={corner.x}
+    y={corner.y}
+    width={field_size.x}
+    height={field_size.y}
+    rx="8"
+  />
   for number in 0..size {
     at = geometry.field_page(number, size)
     <rect class="disc" x={at.x - 4.5} y={at.y - 6.0} width="9" height="12" rx="2"/>

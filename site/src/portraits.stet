@@ -2,6 +2,9 @@
 import icons
 import ./web { Site }
 
+// What a trusted page wears, on the map and in the list.
+pub const trust_mark = icons.shield_check
+
 pub table icon(site: Site) -> icons.Drawing {
   :bait       => icons.fish
   :bakery     => icons.croissant

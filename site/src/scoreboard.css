@@ -25,6 +25,8 @@
 
 .open { border-radius: 0.5rem; background: var(--night-line); }
 .place { color: var(--mist); }
+.title { position: relative; display: flex; gap: 0.3rem; align-items: center; }
+.title :global(svg) { color: var(--jump); }
 .points { color: var(--lantern); }
 
 .track {

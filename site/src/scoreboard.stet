@@ -1,6 +1,7 @@
 // Every page's share of the thousand points.
 import icons { Icon }
 import ./essay
+import ./portraits
 import ./receipt { Receipt }
 import ./scores { Score }
 
@@ -46,7 +47,12 @@ view Row(score: Score, scale: Int) {
           </span>
         }
       </span>
-      <span class="name">{score.site.title}</span>
+      <span class="title">
+        <span class="name">{score.site.title}</span>
+        if essay.run.web.trusts(score.site) {
+          <Icon name={portraits.trust_mark}/> <span class="sr-only">"trusted"</span>
+        }
+      </span>
       <strong class="points">"{score.points}"</strong>
       <Icon name={if @is_open { icons.chevron_down } else { icons.chevron_right }}/>
       <span class="track">

@@ -1,5 +1,7 @@
 // The part of the workshop in which the reader builds a link farm, and then beats it.
+import icons { Icon }
 import ./essay
+import ./portraits
 import ./web { Farm, largest_farm, town }
 import ./wording
 
@@ -65,4 +67,36 @@ view SizeSlider() {
       on.blur={let_go()}
     />
   </label>
+}
+
+pub view Trusting() {
+  <h3>"Then beat it"</h3>
+  <p>
+    "Farms feed on jumps, so search engines starve them. They pick a few pages to " <b>"trust"</b>
+    ", and send every jump there. Everyone else has to earn their readers by links, and a farm "
+    "that nothing links to gets nobody at all."
+  </p>
+  <p>
+    "Links back still hold on to the readers that the owner earns, so trust can’t starve that "
+    "kind of farm outright. And choose with care. Trust the owner, and you feed its farm yourself."
+  </p>
+  <div class="aside settings">
+    <fieldset>
+      <legend><Icon name={portraits.trust_mark}/> "Trusted pages"</legend>
+      <div class="pages">
+        for site in town {
+          <label>
+            <input
+              type="checkbox"
+              aria-label="Trust the {site.title}"
+              checked={essay.own_web.trusts(site)}
+              on.change={essay.toggle_trust(site)}
+            />
+            {site.title}
+          </label>
+        }
+      </div>
+    </fieldset>
+    <p class="effect landing" role="status">{wording.effect_of_trust(essay.own_web)}</p>
+  </div>
 }

@@ -182,3 +182,119 @@ test "the farm's links can't be drawn or cut on the map" {
   expect tab.count(css(".arrow")) == 24 and tab.count(css(".cutter")) == 22
   expect row(tab, :cat) == "1 Cat Blog 227"
 }
+
+fn trust(tab: BrowserTab, sites: [Site]) {
+  for site in sites { tab.click("Trust the {site.title}") }
+}
+
+test "trust weakens a farm with links back, and starves one without" {
+  tab = winning_farm()
+  trust(tab, [:lighthouse, :museum])
+  settle(tab)
+  expect [Site.gazette, Site.cat, Site.farm].map(site => row(tab, site))
+    == ["1 Gazette 171", "9 Cat Blog 50", "Link Farm 39"]
+  expect worth(tab).starts_with("The farm is worth 33 points.")
+  toggle_score(tab, :lighthouse)
+  expect receipt(tab) == ["Random jumps 75", "Gazette 1 of its 2 links 73"]
+  expect numbers(tab, ".score-lighthouse .points") == [148]
+
+  tab.click(links_back)
+  toggle_score(tab, :farm)
+  for size in ["12", "50"] {
+    tab.type(size_slider, size)
+    settle(tab)
+    expect numbers(tab, ":is(.score-gazette, .score-cat, .score-farm) .points") == [191, 17, 0]
+    expect worth(tab).starts_with("The farm is worth 0 points.")
+    expect tab.texts(css(".receipt > p:first-child"))
+      == ["Nothing links here, and jumps land only on trusted pages."]
+  }
+
+  tab.type(css(jump_slider), "0")
+  expect tab.texts(css(".receipt > p:first-child")) == ["Nothing links here, and nobody jumps."]
+}
+
+test "trusting the owner feeds its farm" {
+  tab = winning_farm()
+  trust(tab, [:cat])
+  settle(tab)
+  expect row(tab, :cat) == "1 Cat Blog trusted 454" and row(tab, :farm) == "Link Farm 356"
+  expect tab.texts(css(".landing")) == ["Every jump lands on the Cat Blog."]
+  toggle_score(tab, :cat)
+  expect receipt(tab).has("Random jumps 150")
+  toggle_score(tab, :farm)
+  expect receipt(tab) == ["Cat Blog 12 of its 13 links 356"]
+}
+
+test "a dead end's readers jump to the trusted pages, and it lists no jumps itself" {
+  tab = paused_at(:workshop)
+  trust(tab, [:lighthouse, :museum])
+  toggle_link(tab, :tides, :gazette)
+  settle(tab)
+  expect tab.texts(css(".summary"))[..4]
+    == ["1 Museum trusted 179", "2 Lighthouse trusted 165", "3 Gazette 133", "4 Coupon Hut 133"]
+  toggle_score(tab, :tides)
+  expect receipt(tab) == ["Lighthouse 1 of its 2 links 70", "Brass Band 1 of its 2 links 9"]
+  expect numbers(tab, ".score-tides .points") == [79]
+}
+
+test "an owner and its farm can oscillate, and without jumps trust can't help" {
+  tab = winning_farm()
+  tab.type(css(jump_slider), "0")
+  toggle_link(tab, :cat, :coupons)
+  tab.click("Spread the crowd out again")
+  for is_trusting in [false, true] {
+    if is_trusting { trust(tab, [:gazette]) }
+    tab.click("Skip ahead")
+    before = numbers(tab, ":is(.score-cat, .score-farm) .points")
+    tab.click("One click")
+    expect before.sorted() == [267, 733]
+    expect numbers(tab, ":is(.score-cat, .score-farm) .points") == before.reversed()
+    expect tab.has_text(css(".outcome"), "The Cat Blog ends up swinging between 267 and 733")
+    expect tab.count(css(".rank")) == 0 and worth(tab).starts_with("The farm’s worth is withheld")
+    expect tab.texts(css("tbody tr > :last-child")).all(figure => figure == "withheld")
+    expect tab.texts(css(".landing")) == ["At 0% jumps, trust has no effect, since nobody jumps."]
+  }
+}
+
+test "trusted pages are marked in the reader's web alone, until Undo or Restore clears them" {
+  tab = paused_at(:workshop)
+  expect tab.count(css(".trust-mark, .title svg")) == 0
+  trust(tab, [:lighthouse, :museum, :ferry, :ferry])
+  expect tab.count(css(".trust-mark")) == 2 and tab.count(css(".title svg")) == 2
+  expect tab.name_of(css(".site:has(.trust-mark).site-museum")) == "Museum on the map, trusted"
+  go_to(tab, :jump)
+  expect tab.count(css(".trust-mark, .title svg")) == 0
+  go_to(tab, :workshop)
+  tab.click("Undo")
+  expect tab.is_checked("Trust the Ferry") and tab.count(css(".trust-mark")) == 3
+  tab.click("Restore Saltby")
+  expect tab.count(css(".trust-mark, .pages :checked")) == 0
+  tab.click("Undo")
+  expect tab.count(css(".pages :checked")) == 3
+}
+
+test "the farm and the trust can be set by keyboard" {
+  tab = paused_at(:workshop)
+  tab.focus("Farm’s owner")
+  for key in ["up", "tab", "end", "tab", "space", "tab", "tab", "space"] { tab.press(key) }
+
+  expect farm_settings(tab) == ("cat", "50", true) and tab.is_checked("Trust the Bakery")
+  expect tab.count(css(".site-farm .disc")) == 50
+    and tab.count(css(".site-bakery .trust-mark")) == 1
+}
+
+test "the farm and the trust can be set on a phone, and fit it" {
+  (width, height) = each((320, 640), (568, 320))
+  tab = paused_at(:workshop)
+  tab.resize(width, height)
+  tab.press_in("Next: Rewire it yourself", "enter")
+  sweep(tab, [0.0, 1.0], true)
+  for control in [links_back, "Trust the Lighthouse"] {
+    tab.focus(control)
+    tab.tap(control)
+  }
+
+  expect farm_settings(tab) == ("coupons", "50", true) and tab.count(css(".trust-mark")) == 1
+  expect not tab.overflows_horizontally(css("html, .story, .settings, .pages label"))
+  expect tab.bounding_box(css(".site-farm")).overlaps(tab.bounding_box(css(".scene")))
+}

@@ -1,7 +1,7 @@
 // The sentences that depend on how an experiment is going.
 import ./experiment { Experiment, Status, Swing }
 import ./scores { Source }
-import ./web { Link, Site, Web }
+import ./web { Link, Site, Web, town }
 
 pub table headline(status: Status) -> Str {
   :settling       => "Still settling"
@@ -91,4 +91,16 @@ pub fn farm_worth(run: Experiment) -> Text {
   unit = if worth.points().abs() == 1 { "point" } else { "points" }
   outlook = "The {run.web.farm.owner.title} settles at {worth.with_farm} with it"
   "The farm is worth {worth.points()} {unit}. {outlook}, and {worth.without_farm} without."
+}
+
+pub fn effect_of_trust(on: Web) -> Text {
+  if on.jump_percent == 0 {
+    return "At 0% jumps, trust has no effect, since nobody jumps."
+  }
+
+  match town.filter(site => on.trusts(site)) {
+    [] => "No page is trusted, so a jump can land on any page."
+    [site] => "Every jump lands on the {site.title}."
+    trusted => "Jumps land evenly on the {trusted.size} trusted pages, and nowhere else."
+  }
 }

@@ -34,6 +34,7 @@ pub view Workshop() {
       </div>
     </div>
     <spam.Farming/>
+    <spam.Trusting/>
     <Challenges/>
   </Passage>
 }
