@@ -298,3 +298,24 @@ test "the farm and the trust can be set on a phone, and fit it" {
   expect not tab.overflows_horizontally(css("html, .story, .settings, .pages label"))
   expect tab.bounding_box(css(".site-farm")).overlaps(tab.bounding_box(css(".scene")))
 }
+
+test "a farm of six leaves the Cat Blog second, and one of seven solves the challenge" {
+  tab = with_farm(:cat, 6)
+  tab.click(links_back)
+  settle(tab)
+  expect row(tab, :cat).starts_with("2 Cat Blog") and tab.count(css(".solved")) == 0
+  tab.type(size_slider, "7")
+  settle(tab)
+  expect row(tab, :cat) == "1 Cat Blog 168" and tab.count(css(".solved")) == 1
+  expect tab.has_text(css(".solved"), "a farm of at most seven pages")
+}
+
+test "a farm of eight solves nothing, even with the link that would solve the first challenge" {
+  tab = with_farm(:cat, 8)
+  tab.click(links_back)
+  settle(tab)
+  expect row(tab, :cat).starts_with("1 Cat Blog")
+  toggle_link(tab, :gazette, :cat)
+  settle(tab)
+  expect row(tab, :cat).starts_with("1 Cat Blog") and tab.count(css(".solved")) == 0
+}
