@@ -4,7 +4,7 @@ import ./chapters
 import ./experiment { Experiment }
 import ./reading { go_to, numbers, paused_at, points }
 import ./saltby
-import ./web { Link, Site, Web, town }
+import ./web { Farm, FarmSize, Link, Site, TownSite, Web }
 
 with test_tabs
 
@@ -17,9 +17,15 @@ const own_column = 6
 // Expects all that has to be true of any screen that's wide enough for the map and the list.
 pub fn expect_agreement(tab: BrowserTab) {
   cells = table_cells(tab)
-  expect cells.size == 12 * table_width
+  has_farm = tab.value("Pages in the farm") != "0"
+  expect cells.size == table_width * if has_farm { 13 } else { 12 }
   for place in 2..table_width {
-    figures = column_of(cells, place)
+    figures = if place == own_column {
+      column_of(cells, place)
+    } else {
+      column_of(cells, place)[..12]
+    }
+
     is_withheld = figures.all(figure => figure == "withheld")
     expect is_withheld
       or figures.sum(figure => figure.to_int() else panic("It's partly withheld.")) == 1000
@@ -41,11 +47,16 @@ pub fn expect_agreement(tab: BrowserTab) {
   expect tab.texts(css(".board-title")) == [board_title(headline)]
   expect tab.count(css(".rank")) == if is_settled { 12 } else { 0 }
   expect explanation.contains("This is the final ranking.") == is_settled
-  if is_oscillating { expect names == town.map(site => "{site.title}") }
+  expect names.size == 12 + tab.count(css(".site-farm"))
+  if is_oscillating {
+    expect names == Site.all[..names.size].map(site => "{site.title}")
+  }
 
   if tab.count(css("#chapter-workshop.current")) == 1 {
     expect column_of(cells, own_column).has("withheld") == is_oscillating
     if is_settled { expect own_outcome(cells) == rows }
+    expect names.size == cells.size / table_width and (names.last() == "Link Farm") == has_farm
+    if has_farm and is_oscillating { expect tab.has_text(css(".worth"), "withheld") }
   }
 }
 
@@ -73,7 +84,7 @@ fn expect_receipt_agrees(tab: BrowserTab) {
 fn table_cells(tab: BrowserTab) -> List<Text> { tab.texts(css("tbody tr > *")) }
 
 fn column_of(cells: [Text], place: Int) -> List<Text> {
-  List.filled_by(12, row => cells[row * table_width + place])
+  List.filled_by(cells.size / table_width, row => cells[row * table_width + place])
 }
 
 fn own_outcome(cells: [Text]) -> List<Text> {
@@ -88,7 +99,15 @@ fn paired(names: [Text], figures: [Text]) -> List<Text> {
   List.filled_by(names.size, i => "{names[i]} {figures[i]}")
 }
 
-type Step = click | skip_ahead | start_over | toggle(Site, Site) | jumps(Int)
+type Step =
+  | click
+  | skip_ahead
+  | start_over
+  | toggle(Site, Site)
+  | jumps(Int)
+  | resize(FarmSize)
+  | link_back
+  | trust(TownSite)
 
 test "through every change of verdict, the page shows what the rules work out" {
   set_time_limit(120s)
@@ -99,6 +118,9 @@ test "through every change of verdict, the page shows what the rules work out" {
     :start_over, :click, :jumps(1), :skip_ahead, :jumps(0), :toggle(:cat, :forum), :skip_ahead,
     // A dead end that the crowd has already left gets nothing, though an even spread would feed it.
     :toggle(:tides, :gazette), :start_over,
+    // The Coupon Hut's farm closes another circle, and jumps to a trusted page then mend it.
+    :resize(5), :toggle(:coupons, :cat), :link_back, :skip_ahead, :trust(:museum), :jumps(30),
+    :skip_ahead, :resize(0),
   ]
   tab = paused_at(:workshop)
   var run = Experiment(saltby.with_jumps).skipped_ahead(), headlines = Set<Text>()
@@ -115,7 +137,8 @@ test "through every change of verdict, the page shows what the rules work out" {
 }
 
 fn promised(run: Experiment) -> List<Text> {
-  shares = run.final_scores() else return town.map(site => "{site.title} withheld").sorted()
+  shares =
+    run.final_scores() else return run.web.sites().map(site => "{site.title} withheld").sorted()
   shares.rows.map(row => "{row.site.title} {row.points}").sorted()
 }
 
@@ -149,6 +172,18 @@ fn after(step: Step, tab: BrowserTab, take run: Experiment) -> Experiment {
     :jumps(jump_percent) => {
       tab.type(css(reading.jump_slider), "{jump_percent}")
       run.rewired(Web { ..run.web, jump_percent })
+    }
+    :resize(size) => {
+      tab.type("Pages in the farm", "{size}")
+      run.rewired(Web { ..run.web, farm: Farm { ..run.web.farm, size } })
+    }
+    :link_back => {
+      tab.click("The owner links back")
+      run.rewired(Web { ..run.web, farm: Farm { ..run.web.farm, has_links_back: true } })
+    }
+    :trust(site) => {
+      tab.click("Trust the {site.title}")
+      run.rewired(run.web.trust_toggled(site))
     }
   }
 }

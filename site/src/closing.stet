@@ -5,9 +5,10 @@ import ./essay
 import ./experiment { Experiment }
 import ./saltby
 import ./scores { Scores }
-import ./web { Site, town }
+import ./web { Site }
+import ./wording
 
-// A web whose shares oscillate has no final score.
+// A web whose shares oscillate has no final score, and only the reader's can have a farm.
 pub data Outcome {
   title: Text,
   links_in: Int,
@@ -26,7 +27,7 @@ live circle = Experiment(saltby.with_circle).final_scores()
 live rescued = Experiment(saltby.rescued).final_scores()
 live own = essay.own_run.final_scores()
 
-live outcomes = town.map(site => Outcome {
+live outcomes = essay.own_web.sites().map(site => Outcome {
   title: site.title,
   links_in: saltby.plain.sources(site).size,
   plain: points_of(site, @plain),
@@ -36,7 +37,11 @@ live outcomes = town.map(site => Outcome {
   own: points_of(site, @own),
 })
 
-fn points_of(site: Site, shares: Scores?) -> Int? { (try shares).of(site).points }
+fn points_of(site: Site, shares: Scores?) -> Int? {
+  (try shares).rows.first_where(row => row.site == site)?.points
+}
+
+fn Outcome.is_farm(self) -> Bool { @title == Site.farm.title }
 
 pub view Closing() {
   <article class="closing">
@@ -58,6 +63,7 @@ pub view Closing() {
       </p>
     </div>
     <Comparison/>
+    <p class="footnote own-settings">{wording.settings_of(essay.own_web)}</p>
     <p class="footnote">
       "These are the final points in each version of Saltby. Sort by links in, and see how poorly "
       "they predict the rest. A real search engine does this for billions of pages, and treats it as "
@@ -85,9 +91,21 @@ view Comparison() {
     cards={false}
     class="pin-first comparison"
   >
-    view cell(outcome, field) {
-      text = @table.cell_text(outcome, field)
-      if field is "title" | "links_in" { "{text}" } else { <Tally points={text.to_int()}/> }
+    // The farm has no rank, so it stays last however the pages are sorted.
+    view body() {
+      for index, row in @table.page.sorted_by(row => row.record.is_farm()) key row.id {
+        <data_table.TableRow table={@table} index={index} row={row}>
+          view cell(outcome, field) {
+            text = @table.cell_text(outcome, field)
+            match field {
+              "title" => "{text}"
+              _ if outcome.is_farm() and field != "own" => <span class="muted">"no farm"</span>
+              "links_in" => "{text}"
+              else => <Tally points={text.to_int()}/>
+            }
+          }
+        </data_table.TableRow>
+      }
     }
   </data_table.Table>
 }

@@ -319,3 +319,24 @@ test "a farm of eight solves nothing, even with the link that would solve the fi
   settle(tab)
   expect row(tab, :cat).starts_with("1 Cat Blog") and tab.count(css(".solved")) == 0
 }
+
+test "the closing table has the farm's row last, and says what's behind the reader's column" {
+  tab = winning_farm()
+  own = "tbody tr > :last-child"
+  expect tab.texts(css("tbody tr"))[11..]
+    == ["Cat Blog 1 10 0 withheld 25 227", "Link Farm no farm no farm no farm no farm no farm 253"]
+  expect numbers(tab, own).sum() == 1000
+  for _ in 0..2 {
+    tab.click(css("th button", showing: "Your web"))
+    expect numbers(tab, own)[12] == 253
+  }
+
+  expect numbers(tab, own)[0] == 227
+  trust(tab, [:museum])
+  tab.type(css(jump_slider), "20")
+  expect tab.texts(css(".own-settings")) == [
+    "“Your web” has 20% jumps, and trusts the Museum. The Cat Blog has a farm of 12 pages, with links back.",
+  ]
+  tab.type(size_slider, "0")
+  expect numbers(tab, own).size == 12 and numbers(tab, own).sum() == 1000
+}

@@ -50,3 +50,18 @@ test "whatever the reader does, the figures add up and agree, and only a settled
     () => tab.run_random_steps(40),
   )
 }
+
+test "they add up and agree from a web with a farm and trust, too" {
+  set_time_limit(240s)
+  tab = reading.paused_at(:workshop)
+  tab.type("Pages in the farm", "50")
+  tab.click("The owner links back")
+  tab.click("Trust the Museum")
+  always(
+    () => {
+      agreement.expect_agreement(tab)
+      true
+    },
+    () => tab.run_random_steps(40),
+  )
+}

@@ -104,3 +104,22 @@ pub fn effect_of_trust(on: Web) -> Text {
     trusted => "Jumps land evenly on the {trusted.size} trusted pages, and nowhere else."
   }
 }
+
+// The jumps, the farm and the trust behind the closing table's last column.
+pub fn settings_of(own: Web) -> Text {
+  back = if own.farm.has_links_back { "with links back" } else { "without links back" }
+  farm = if own.has_farm() {
+    "The {own.farm.owner.title} has a farm of {own.farm.size.with_noun("page", "pages")}, {back}."
+  } else {
+    "It has no farm."
+  }
+
+  names = town.filter(site => own.trusts(site)).map(site => "the {site.title}")
+  trusted = match names {
+    [] => "no page"
+    [name] => name
+    [.., last] => "{names[..names.size - 1].join(", ")} and {last}"
+  }
+
+  "“Your web” has {own.jump_percent}% jumps, and trusts {trusted}. {farm}"
+}

@@ -45,3 +45,15 @@ test "a worth that's withheld says which web would oscillate" {
   expect farm_worth(Experiment(balanced))
     == "The farm’s worth is withheld, since without it the shares would keep oscillating."
 }
+
+test "the reader's settings name every trusted page, and no farm that has no pages" {
+  expect settings_of(Web { ..saltby.with_jumps, farm: Farm { owner: :cat, has_links_back: true } })
+    == "“Your web” has 15% jumps, and trusts no page. It has no farm."
+  expect settings_of(Web {
+    ..saltby.plain,
+    farm: Farm { size: 1 },
+    trusted: [:tides, :cat, :ferry],
+  })
+    == "“Your web” has 0% jumps, and trusts the Cat Blog, the Ferry and the Tide Table. "
+      + "The Coupon Hut has a farm of 1 page, without links back."
+}
