@@ -38,8 +38,10 @@ pub fn spread_evenly(web: Web) -> Crowd {
   placed(web.sites(), web.sites().map(site => web.pages(site)))
 }
 
-// Nobody is on a page that the web doesn't have, or came by a link that it doesn't have.
-pub spec fn Crowd.fits(self, web: Web) -> Bool { @is_inside(web) and @kept_to_links(web) }
+// Nobody is on a page that the web doesn't have, or came by a way that it doesn't have.
+pub spec fn Crowd.fits(self, web: Web) -> Bool {
+  @is_inside(web) and @kept_to_links(web) and @kept_to_trust(web)
+}
 
 pub spec fn Crowd.is_inside(self, web: Web) -> Bool {
   web.includes(:farm) or arriving(@moves, :farm) == 0
@@ -47,6 +49,13 @@ pub spec fn Crowd.is_inside(self, web: Web) -> Bool {
 
 pub spec fn Crowd.kept_to_links(self, web: Web) -> Bool {
   every move in @moves { move.way != :link or web.has_link(move.from, move.to) }
+}
+
+// If any page is trusted, nobody jumped to one that isn't.
+pub spec fn Crowd.kept_to_trust(self, web: Web) -> Bool {
+  every move in @moves {
+    move.way != :jump or web.trusted.is_empty() or web.trusts(move.to)
+  }
 }
 
 pub fn Crowd.at(self, site: Site) -> Int {
@@ -123,6 +132,8 @@ pub fn Crowd.after_click(self, web: Web) -> Crowd {
   claim never panics
   claim terminates
   claim if @is_inside(web) { result.is_inside(web) }
+  claim result.kept_to_trust(web)
+  claim if web.starves_farm() { arriving(result.moves, :farm) == 0 }
 
   // Each page's readers divide as the wanderers' rule says.
   claim every from: Site {
@@ -159,6 +170,11 @@ fn departures(web: Web, from: Site, present: Int) -> List<Move> {
     if move.way == :link { web.has_link(move.from, move.to) }
   }
 
+  claim every move in result {
+    move.way != :jump or web.trusted.is_empty() or web.trusts(move.to)
+  }
+
+  claim if web.starves_farm() { arriving(result, :farm) == 0 }
   claim every move in result { move.from == from }
   claim if not web.includes(:farm) and (from != :farm or present == 0) {
     arriving(result, :farm) == 0

@@ -36,12 +36,14 @@ pub type Experiment {
   claim if @status == :settled { identical(@crowd, @ending) }
   // Even the order gives no ranking away while the shares oscillate.
   claim if @status is :oscillating(_) { @order == @web.sites() }
-  // A final ranking lists the largest share first, and the farm last.
+  // A final ranking lists the largest share first. The farm is always last.
   claim if @status == :settled { is_in_order(@order, @crowd) }
+  claim every i in 1..@order.size { @order[i - 1] != :farm }
   // Every page of the web is among the scores, now and in the history, and nobody is anywhere else.
   claim is_permutation(@order, @web.sites())
   claim every moment in @history { moment.cover(@web) }
   claim @crowd.is_inside(@web) and @ending.fits(@web)
+  claim if @web.starves_farm() { arriving(@ending.moves, :farm) == 0 }
 
 pub fn Experiment.new(on: Web) -> Experiment {
   claim result.web == on and identical(result.crowd, crowd.spread_evenly(on))
@@ -65,21 +67,31 @@ fn starting(start: Crowd, on: Web) -> Experiment {
 // The same crowd goes on in a changed web. It clicks once straight away, so that no score is
 // explained by a link that has gone.
 pub fn Experiment.rewired(self, changed: Web) -> Experiment {
-  claim result.web == changed and result.crowd.kept_to_links(changed)
+  claim result.web == changed and result.crowd.fits(changed)
 
   // The verdict is made afresh, from the crowd that's on the stage.
   claim identical(result.ending, forecast.long_run(@crowd.carried_over(@web, changed), changed))
   claim result.has_come_to(@crowd.carried_over(@web, changed).after_click(changed))
 
   var next = starting(@crowd.carried_over(@web, changed), changed)
-
-  // The rows keep their order, and a new farm's goes last.
-  if next.status == :settling {
-    next.order = changed.sites().sorted_by(site => (site == :farm, @order.find(site) else 0))
-  }
-
+  if next.status == :settling { next.order = in_same_order(changed.sites(), @order) }
   next.click()
   next
+}
+
+// The rows keep their order, and a new farm's goes last.
+fn in_same_order(sites: [Site], order: [Site]) -> List<Site> {
+  proved require sites == town or sites == Site.all
+  claim is_permutation(result, sites)
+  claim every i in 1..result.size { result[i - 1] != :farm }
+
+  places = Site.all.map(site => order.find(site) else order.size)
+  ordered = sites.sorted_by(site => (site == :farm, places[Int(site)]))
+  prove every i in 1..ordered.size { ordered[i] == :farm or ordered[i - 1] != :farm }
+  prove web.has_no_repeats(sites)
+  prove web.has_no_repeats(ordered)
+
+  ordered
 }
 
 // The stage shows where a real click led. It only shows the forecast instead, and so a ranking,
@@ -98,7 +110,7 @@ spec fn Experiment.has_come_to(self, clicked: Crowd) -> Bool {
 
 pub fn Experiment.click(edit self) {
   claim identical(@web, old @web) and identical(@ending, old @ending)
-  claim @crowd.kept_to_links(@web)
+  claim @crowd.fits(@web)
   claim if old @status != :settling { @status == old @status }
   claim if old @status != :settled { @has_come_to((old @crowd).after_click(@web)) }
 
@@ -115,7 +127,7 @@ pub fn Experiment.click(edit self) {
 
 pub fn Experiment.skipped_ahead(self) -> Experiment {
   claim identical(result.web, @web) and identical(result.ending, @ending)
-  claim result.crowd.kept_to_links(@web)
+  claim result.crowd.fits(@web)
 
   // Skipping ahead always gets to the verdict, and never changes it.
   claim result.status == if @status is :oscillating(_) { @status } else { Status.settled }
@@ -152,6 +164,17 @@ pub fn Experiment.scores(self) -> Scores {
   scores_of(@crowd, @web, @order)
 }
 
+// If any page is trusted, no other lists jumps among its contributions.
+pub proof fn only_the_trusted_list_jumps(run: Experiment, row: Score) {
+  require run.crowd.fits(run.web) and run.scores().rows.has(row)
+  require not run.web.trusted.is_empty() and not run.web.trusts(row.site)
+  claim every part in row.contributions { part.source != :jumps }
+
+  prove row.credits_senders(run.crowd)
+  prove every move in run.crowd.moves { not scores.came_by(move, :jumps, row.site) }
+  prove not row.contributions.map(part => part.source).has(:jumps)
+}
+
 fn scores_of(of: Crowd, on: Web, order: [Site]) -> Scores {
   proved require of.is_inside(on) and is_permutation(order, on.sites())
   claim result.cover(on) and result.are_true_to(of)
@@ -166,6 +189,11 @@ pub fn Experiment.final_scores(self) -> Scores? {
   claim never panics
   claim (result is none) == (@status is :oscillating(_))
   claim if result is some(shares) { shares.cover(@web) and shares.are_true_to(@ending) }
+
+  // With trust and jumps, a farm that nothing links to ends with nothing.
+  claim if @web.starves_farm() and result is some(shares) {
+    every row in shares.rows { row.site != :farm or row.points == 0 }
+  }
 
   if @status is :oscillating(_) { none } else { scores_of(@ending, @web, @final_order()) }
 }

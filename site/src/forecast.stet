@@ -13,6 +13,7 @@ type Chances = List<List<F64>>
 // point only proposes where it is. The last click is a real one, so every share has its moves.
 pub fn long_run(start: Crowd, web: Web) -> Crowd {
   claim result.fits(web)
+  claim if web.starves_farm() { crowd.arriving(result.moves, :farm) == 0 }
 
   var chances = after_one_click(web)
   for _ in 0..doublings {
@@ -29,7 +30,10 @@ pub fn long_run(start: Crowd, web: Web) -> Crowd {
 
   shares = carried(Site.all.map(site => F64(origin.at(site))), chances)
   weights = web.sites().map(site => shares[Int(site)].round().to_int_clamped(0, all_grains))
-  crowd.placed(web.sites(), weights).after_click(web)
+  proposed = crowd.placed(web.sites(), weights)
+  prove if not web.includes(:farm) { proposed.moves.all(move => move.to != :farm) }
+  prove proposed.is_inside(web)
+  proposed.after_click(web)
 }
 
 fn after_one_click(web: Web) -> Chances {

@@ -1,4 +1,5 @@
 // The tiny web, and the rule by which a wanderer moves through it.
+part proofs/web
 
 // The essay calls these pages, but in Stet that's the name of the outermost view. The link farm's
 // pages are all alike, so one site stands for them.
@@ -82,7 +83,14 @@ pub spec fn Web.links_between(self, from: Site, to: Site) -> Int {
   }
 }
 
-pub spec fn Web.links_out(self, from: Site) -> Int { Site.all.sum(to => @links_between(from, to)) }
+pub spec fn Web.links_out(self, from: Site) -> Int {
+  opaque
+
+  claim 0 <= result <= 61
+  claim (result == 0) == every to: Site { @links_between(from, to) == 0 }
+
+  Site.all.sum(to => @links_between(from, to))
+}
 
 // How many of the pages that a jump can land on are at this site, and in the whole web.
 pub spec fn Web.landings_on(self, site: Site) -> Int {
@@ -93,9 +101,20 @@ pub spec fn Web.landings_on(self, site: Site) -> Int {
   }
 }
 
-pub spec fn Web.all_landings(self) -> Int { Site.all.sum(site => @landings_on(site)) }
+pub spec fn Web.all_landings(self) -> Int {
+  opaque
+
+  claim 1 <= result <= 62
+
+  Site.all.sum(site => @landings_on(site))
+}
 
 pub spec fn Web.includes(self, site: Site) -> Bool { site != :farm or @farm.size > 0 }
+
+// Jumps go only to trusted pages, and nothing links to the farm.
+pub spec fn Web.starves_farm(self) -> Bool {
+  @jump_percent > 0 and not @trusted.is_empty() and not @farm.has_links_back
+}
 
 pub spec fn has_no_repeats(sites: [Site]) -> Bool {
   every later in 0..sites.size {
@@ -140,7 +159,11 @@ fn Web.landings(self) -> List<Site> {
   claim every site in result { @pages(site) == @landings_on(site) }
   claim result.sum(site => @pages(site)) == @all_landings() and has_no_repeats(result)
 
-  @sites().filter(site => @trusted.is_empty() or @trusts(site))
+  found =
+    Site.all.filter(site => if @trusted.is_empty() { @pages(site) > 0 } else { @trusts(site) })
+  prove has_no_repeats(Site.all)
+  prove found.sum(site => @pages(site)) == Site.all.sum(site => @landings_on(site))
+  found
 }
 
 pub fn Web.link_count(self, from: Site, to: Site) -> Int {
@@ -168,6 +191,7 @@ pub fn Web.link_total(self, from: Site) -> Int {
 pub fn Web.targets(self, from: Site) -> List<Site> {
   claim every to: Site { result.has(to) == @has_link(from, to) }
   claim result.sum(to => @links_between(from, to)) == @links_out(from) and has_no_repeats(result)
+  claim result.size <= 12
 
   Site.all.filter(to => @has_link(from, to))
 }
@@ -213,6 +237,8 @@ pub fn Web.choices(self, from: Site) -> List<Choice> {
     if choice.way == :jump { @jump_percent > 0 and @landings_on(choice.to) > 0 }
   }
 
+  claim if @starves_farm() { result.all(choice => choice.to != :farm) }
+
   // Nobody is sent out of the web.
   claim every choice in result { @includes(choice.to) or choice.to == from }
 
@@ -242,8 +268,14 @@ pub fn Web.choices(self, from: Site) -> List<Choice> {
   prove link_odds == (100 - @jump_percent) * all_pages
   prove total
     == all_pages * if @links_out(from) == 0 { Int(@jump_percent) } else { 100 * @links_out(from) }
-  prove every choice in links { @gives_odds(from, choice, total) }
-  prove every choice in jumps { @gives_odds(from, choice, total) }
+  prove total <= 62 * 100 * 61
+  prove every choice in links { @gives_odds(from, choice, total) } by {
+    link_odds_are_right(self, from, choice, total)
+  }
+
+  prove every choice in jumps { @gives_odds(from, choice, total) } by {
+    jump_odds_are_right(self, from, choice, total)
+  }
 
   // Whatever the rule allows is among them.
   prove every to: Site {
@@ -282,6 +314,9 @@ pub spec fn Web.gives_odds(self, from: Site, choice: Choice, all_odds: Int) -> B
 }
 
 fn Web.link_choices(self, from: Site, odds_per_link: Int) -> List<Choice> {
+  proved require 0 <= odds_per_link <= 100 * 62
+  claim never panics
+  claim result.size <= 12
   claim result.sum(choice => choice.odds) == odds_per_link * @links_out(from)
   claim every choice in result {
     choice.way == :link
@@ -295,10 +330,19 @@ fn Web.link_choices(self, from: Site, odds_per_link: Int) -> List<Choice> {
 
   claim are_different(result)
 
+  proof sum_scaled(
+    @targets(from),
+    odds_per_link,
+    to => @link_count(from, to),
+    to => odds_per_link * @link_count(from, to),
+  )
   @targets(from).map(to => Choice { to, way: :link, odds: odds_per_link * @link_count(from, to) })
 }
 
 fn Web.jump_choices(self, odds_per_page: Int) -> List<Choice> {
+  proved require 0 <= odds_per_page <= 100 * 61
+  claim never panics
+  claim result.size <= 13
   claim result.sum(choice => choice.odds) == odds_per_page * @all_landings()
   claim every choice in result {
     choice.way == :jump
@@ -312,5 +356,6 @@ fn Web.jump_choices(self, odds_per_page: Int) -> List<Choice> {
 
   claim are_different(result)
 
+  proof sum_scaled(@landings(), odds_per_page, to => @pages(to), to => odds_per_page * @pages(to))
   @landings().map(to => Choice { to, way: :jump, odds: odds_per_page * @pages(to) })
 }
