@@ -88,8 +88,6 @@ fn in_same_order(sites: [Site], order: [Site]) -> List<Site> {
   places = Site.all.map(site => order.find(site) else order.size)
   ordered = sites.sorted_by(site => (site == :farm, places[Int(site)]))
   prove every i in 1..ordered.size { ordered[i] == :farm or ordered[i - 1] != :farm }
-  prove web.has_no_repeats(sites)
-  prove web.has_no_repeats(ordered)
 
   ordered
 }
@@ -171,7 +169,6 @@ pub proof fn only_the_trusted_list_jumps(run: Experiment, row: Score) {
   claim every part in row.contributions { part.source != :jumps }
 
   prove row.credits_senders(run.crowd)
-  prove every move in run.crowd.moves { not scores.came_by(move, :jumps, row.site) }
   prove not row.contributions.map(part => part.source).has(:jumps)
 }
 

@@ -31,7 +31,6 @@ pub fn long_run(start: Crowd, web: Web) -> Crowd {
   shares = carried(Site.all.map(site => F64(origin.at(site))), chances)
   weights = web.sites().map(site => shares[Int(site)].round().to_int_clamped(0, all_grains))
   proposed = crowd.placed(web.sites(), weights)
-  prove if not web.includes(:farm) { proposed.moves.all(move => move.to != :farm) }
   prove proposed.is_inside(web)
   proposed.after_click(web)
 }

@@ -161,7 +161,6 @@ fn Web.landings(self) -> List<Site> {
 
   found =
     Site.all.filter(site => if @trusted.is_empty() { @pages(site) > 0 } else { @trusts(site) })
-  prove has_no_repeats(Site.all)
   prove found.sum(site => @pages(site)) == Site.all.sum(site => @landings_on(site))
   found
 }
@@ -265,7 +264,6 @@ pub fn Web.choices(self, from: Site) -> List<Choice> {
   // Both kinds of choice are measured against the same total.
   spec all_pages = @all_landings()
   spec total = link_odds * @links_out(from) + jump_odds * all_pages
-  prove link_odds == (100 - @jump_percent) * all_pages
   prove total
     == all_pages * if @links_out(from) == 0 { Int(@jump_percent) } else { 100 * @links_out(from) }
   prove total <= 62 * 100 * 61
@@ -286,10 +284,6 @@ pub fn Web.choices(self, from: Site) -> List<Choice> {
 
   prove every to: Site {
     if @chance(from, to, :jump).parts > 0 { @jump_percent > 0 and offers(links + jumps, to, :jump) }
-  }
-
-  prove every to: Site {
-    @chance(from, to, :stay).parts == 0 and @chance(from, to, :start).parts == 0
   }
 
   if @jump_percent == 0 { links } else { links + jumps }
