@@ -83,6 +83,12 @@ test "a farm that's removed leaves its wanderers with its owner, and Undo brings
   expect points(tab).size == 12 and points(tab).sum() == 1000
   expect row(tab, :coupons) == "Coupon Hut 467" and worth(tab).starts_with("There’s no farm.")
   expect tab.count(css(".site-farm, .from-farm, .to-farm, .course-farm, .open")) == 0
+
+  // The dots went to the owner too. Had they jumped instead, this tick would be at about 58%.
+  tick = (tab.attribute(css(".score-coupons .tick"), "style") else "")
+    .replace("left: ", "")
+    .replace("%;", "")
+  expect tick.to_float() is some(percent) and percent > 85.0
   toggle_score(tab, :cat)
   expect receipt(tab) == ["Random jumps 12", "Forum 1 of its 3 links 6"]
 
