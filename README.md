@@ -1,8 +1,8 @@
 # Importance Flows Through Links
 
-A scrolling essay about ranking pages by their links. You guess the most important of a harbor town's twelve pages, and watch a thousand wanderers settle the question. Then come a dead end, a closed circle, the random jump that mends both, and a link farm.
+A scrolling essay about ranking pages by their links. You guess the most important of a harbor town's twelve pages, and watch a thousand wanderers settle the question. Then come a dead end, a closed circle, the random jump that mends both, and a link farm. At the end you build a farm that wins, and beat it by sending jumps to trusted pages.
 
-Scroll to move on, and pick any page to open its score. The buttons under the map pause, step and skip ahead. In the last chapter, drag between pages to add a link and click an arrow to cut one, or use the two menus. With a keyboard, each chapter's first Tab stop skips to the map, and the map's first leads back. Nothing is saved.
+Scroll to move on, and pick any page to open its score. The buttons under the map pause, step and skip ahead. In the last chapter, drag between pages to add a link and click an arrow to cut one, or use the two menus. The controls for the farm and for trust are below those. With a keyboard, each chapter's first Tab stop skips to the map, and the map's first leads back. Nothing is saved.
 
 It's written in Stet, whose pages are experimental, and has only been tried in Chromium.
 
@@ -36,6 +36,7 @@ The farm:
 - A new farm starts empty. Its wanderers stay on it when it's resized or changes owner, and move to its owner when it's removed, by Undo and Restore too. Then the crowd clicks once, as after any rewiring.
 - Its worth is the owner's final points, less those that it would settle at if the farm were removed now. That can be negative, and without jumps it can change as the crowd moves. It's withheld if either web would keep oscillating.
 - At a size of 0 there's no farm, but the owner and the switch keep their settings. The first owner is the Coupon Hut.
+- Your own farm is drawn as a field at the foot of the map, with one arrow for all its links and one for all the links back. Its row stays last in the closing table, however that's sorted.
 
 Trust:
 
@@ -45,17 +46,25 @@ Trust:
 Undo and the challenges:
 
 - Undo takes back the last change to the links, the farm or the trust. It leaves the chance of a jump alone, and the crowd where it is. Restoring Saltby clears the farm and the trust too, and can be undone.
-- One sweep of the farm's slider is one change. A sweep lasts while the pointer or a key is held down, and one that ends where it began is no change.
+- One sweep of the farm's slider is one change. A sweep lasts while the pointer or a key is held down, so separate presses of a key are separate changes. One that ends where it began is no change.
 - The first two challenges count only with no farm and no trust. The fourth needs 15% jumps, Saltby's own links, no trust and a farm of at most seven pages.
 
 ## What's proved
 
-These hold for every web, for calls that return. They're about the figures that the views are given, and stop there.
+These hold for every web, with any farm and any trust, for calls that return. They're about the figures that the views are given, and stop there.
 
 **A click**
 
-- A page's links share its readers evenly, jumps take their percentage and land on every page alike, and dead ends behave as above. Each flow is within a millionth of a point of that.
+- A page's links share its readers evenly, jumps take their percentage, and dead ends behave as above. Each link to or from a farm page counts as one. Jumps land alike on every page, the farm's included, or on just the trusted pages if there are any. Each flow is within a millionth of a point of that.
 - A click neither loses nor invents any of the crowd, and nobody follows a link that isn't there. After a rewiring, no current score is explained by a link that has gone.
+- If any page is trusted, no other page's current score lists jumps.
+
+**The farm**
+
+- Removing it moves its crowd to the owner that it had, and nobody else. No other rewiring moves anyone before its click.
+- With jumps and a trusted page, a farm without links back gets nobody from any click, and has 0 in the final scores. That it's then worth 0 is only tested.
+- The two figures behind its worth are the owner's final points, and its final points after a rewiring that only removes the farm. They're withheld just when either experiment is called oscillating.
+- The first two challenges are never met with a farm or with trust. The fourth is only met with 15% jumps, no trust, a farm of one to seven pages and the Cat Blog first. That it needs Saltby's own links, and that each can be met, is only tested.
 
 **The scores**
 
@@ -66,26 +75,28 @@ These hold for every web, for calls that return. They're about the figures that 
 
 **The ranks**
 
-- A page has a rank only if one more click would move no share by over a thousandth of a point. Once the shares have settled, all twelve have one, and the list has the largest share first, with the farm last.
+- A page has a rank only if one more click would move no share by over a thousandth of a point. Once the shares have settled, all twelve have one, and the list has the largest share first. The farm has no rank, and is always last.
 - A page's rank is one more than the number of pages that are ahead of its tie. It's never ranked behind a smaller share, shares within a thousandth of a point tie, and a lead of over twelve thousandths always counts.
 - A page is marked as tied just when another has its rank.
 
 **The verdict**
 
 - An experiment is called oscillating just when one more click would move a share of its forecast crowd by over a thousandth of a point. It then has no ranks and no final scores, and keeps its pages in their fixed order.
-- The forecast is made from the crowd that's on the stage, at the start and at each rewiring. Clicking and skipping ahead never change it, and skipping ahead always reaches its verdict.
+- The forecast is given the crowd that's on the stage, at the start and at each rewiring. Clicking and skipping ahead never change it, and skipping ahead always reaches its verdict.
 - Each click on the stage is a real one until the shares settle, and they settle just when a click comes within a point of a steady forecast on every page. Skipping ahead to a ranking puts the forecast on the stage.
 
-Moving a crowd by a click, and working out scores and ranks, never panic. The proofs take Stet's own libraries on trust, and assume that the forecast returns.
+Moving a crowd by a click, and working out scores and ranks, never panic. The proofs take Stet's own libraries on trust, and assume that the forecast returns. The worth's also assume that the rewiring and the scores that it asks for return.
 
 ## What's only tested
 
-- That the forecast, which uses floating point, is where the crowd really ends up. So it's only tested that a crowd that's called oscillating really keeps moving, that the swing is right, and that every web with jumps settles. model.tests compares these with a plain version that only clicks, also on webs without jumps that are rewired in mid-run.
+- That the forecast, which uses floating point, is where the crowd really ends up. So it's only tested that a crowd that's called oscillating really keeps moving, that the swing is right, and that every web with jumps settles. model.tests compares these, and the farm's worth, with a plain version that only clicks and follows each farm page by itself, also on webs without jumps that are rewired in mid-run.
+- That a starved farm is worth exactly 0. With trust and jumps the forecast uses a fixed start, so that its rounding is the same with that farm and without it.
+- That the figures with no farm and no trust are as before. unchanged.tests has fingerprints of the old ones, for 200 rewirings and for "One against a dozen".
 - That skipping ahead in an oscillating web moves the crowd to the forecast's cycle.
-- That the crowd starts evenly spread, that the chart's history has the right figures, and that no other chapter changes the reader's web or its crowd.
+- That the crowd starts evenly spread whatever is trusted, that the chart's history has the right figures, and that no other chapter changes the reader's web or its crowd.
 - That the rest of the code never panics, including the forecast and the views.
-- All that's drawn and said: the list, the receipts, the map, the chart, the table and the oscillation notice. agreement.tests checks the list, the receipt, the map, the table and the notice against each other, through random steps and every change of verdict.
-- The dots, with and without reduced motion, scrolling, the way round by keyboard, guessing, the controls for rewiring, Undo, the challenges and the small-screen layouts.
+- All that's drawn and said: the list, the receipts, the map, the chart, the table, the worth and the oscillation notice. agreement.tests checks the list, the receipt, the map, the table and the notice against each other, through random steps and every change of verdict.
+- The dots, with and without reduced motion, scrolling, the way round by keyboard, guessing, the controls for links, the farm and trust, Undo, the rest of the challenges and the small-screen layouts.
 
 Nothing checks that reduced motion turns off the style sheets' transitions, since a page test finishes those before it looks. After changing the styles, try that in a browser.
 
@@ -96,12 +107,13 @@ Nothing checks that reduced motion turns off the style sheets' transitions, sinc
 | Rules, with no vars or views | rounding, web, crowd, forecast, scores, ranking, experiment, and lemmas in proofs/ |
 | Other plain logic | saltby, chapters, challenges, swarm, flight, geometry, wording, portraits |
 | State and input | essay, scrolling, wiring |
-| The prose | opening, traps, farm, workshop, closing, jump_slider |
+| The prose | opening, traps, farm, workshop, spam, closing, jump_slider |
 | The stage | stage, map, arrows, dots, directory, scoreboard, receipt, timeline, playback |
 
 It uses Stet's look, icons, tabs, tooltips, data_table and undo. It leaves these:
 
 - **data_table, for the scoreboard.** That's a list of rows that open, and sorting it would offer a ranking while one is withheld. The closing table does use it.
 - **tree_view, for the receipts.** They're one level of figures to read, with nothing in them to select.
-- **toasts.** Quick edits would stack them over the stage, so one line beside Undo reports the last change.
+- **toasts.** Quick edits would stack them over the stage, so one line beside Undo reports the last change to a link, and the farm and trust have a line each.
+- **combobox's MultiSelect, for trust.** It picks by typing. Twelve checkboxes show every choice at once, and don't bring a phone's keyboard up over the stage.
 - **zoomable and panes.** The whole map always fits, and dragging on it draws links.

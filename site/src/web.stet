@@ -124,7 +124,11 @@ pub spec fn has_no_repeats(sites: [Site]) -> Bool {
 
 pub fn Web.has_farm(self) -> Bool { @farm.size > 0 }
 
-pub fn Web.without_farm(self) -> Web { Web { ..self, farm: Farm { ..@farm, size: 0 } } }
+pub fn Web.without_farm(self) -> Web {
+  claim not result.includes(:farm) and identical(result, Web { ..self, farm: result.farm })
+
+  Web { ..self, farm: Farm { ..@farm, size: 0 } }
+}
 
 pub fn Web.sites(self) -> List<Site> {
   claim result == if @farm.size > 0 { Site.all } else { town }
