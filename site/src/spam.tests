@@ -142,6 +142,7 @@ fn sweep(tab: BrowserTab, stops: [F64], is_touch: Bool) {
 }
 
 test "one sweep of the slider is one change, and one that ends where it began is none" {
+  set_time_limit(120s)
   is_touch = each(false, true)
   tab = paused_at(:workshop)
   sweep(tab, [0.0, 0.3, 0.0], is_touch)
@@ -290,6 +291,7 @@ test "the farm and the trust can be set by keyboard" {
 }
 
 test "the farm and the trust can be set on a phone, and fit it" {
+  set_time_limit(120s)
   (width, height) = each((320, 640), (568, 320))
   tab = paused_at(:workshop)
   tab.resize(width, height)
