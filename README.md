@@ -18,6 +18,9 @@ It's written in Stet, whose pages are experimental, and has only been tried in C
 3. If the shares keep oscillating, the essay says so and gives no final ranking.
 4. With jumps above 0% and a trusted page, no jump lands on an untrusted page. So a farm that nothing links to ends with 0 points, and is worth 0.
 5. With no farm and no trust, every figure is what it was before the workshop had either.
+6. Whenever gains and losses are shown, they total exactly 0, counting a removed farm's.
+7. Each mark is the exact difference between that row's final figure before the last change and the one beside it now.
+8. The marks alter no score, rank or contribution.
 
 Where the brief is silent:
 
@@ -46,8 +49,17 @@ Trust:
 Undo and the challenges:
 
 - Undo takes back the last change to the links, the farm or the trust. It leaves the chance of a jump alone, and the crowd where it is. Restoring Saltby clears the farm and the trust too, and can be undone.
-- One sweep of the farm's slider is one change. A sweep lasts while the pointer or a key is held down, so separate presses of a key are separate changes. One that ends where it began is no change.
+- One sweep of the farm's slider is one step for Undo, unless it ends where it began. A sweep lasts while the pointer or a key is held down, so separate presses of a key are separate sweeps.
 - The first two challenges count only with no farm and no trust. The fourth needs 15% jumps, Saltby's own links, no trust and a farm of at most seven pages.
+
+The marks:
+
+- When the workshop's list gives its final ranking, each row is marked with the points that it gained or lost by the last change, and the places that it moved. A tied "=8" counts as 8. There are no marks before the first change, or in any other chapter.
+- "Before" is the final result of the web as it stood just before the change, even if the reader didn't wait for it. If that web kept oscillating, it had no final result. Then there are no marks, and the caption says why.
+- A change is one to the links, the farm, the trust or the chance of a jump, or an Undo or a Restore. Setting the owner or the switch at a size of 0 counts, as it does for Undo.
+- One sweep of either slider is one change, and one that ends where it began is none. While a slider is held, the marks are those that letting go would give.
+- Spreading the crowd out and visiting another chapter keep the same "before". The marks always follow the figures beside them. So they take in a spare point that passes between equal shares, and, without jumps, a new outcome that comes of moving the crowd.
+- The farm has no places, and a new one gains all its points. If the change removed it, a line under the list gives its loss, even if that's 0.
 
 ## What's proved
 
