@@ -4,6 +4,7 @@ import ./challenges { Challenge }
 import ./chapters { Chapter }
 import ./experiment { Experiment }
 import ./geometry { FarmLayout }
+import ./marks
 import ./saltby
 import ./swarm { Swarm }
 import ./web { Farm, FarmSize, Link, Percent, Site, TownSite, Web }
@@ -49,6 +50,9 @@ var edits = undo.History<Web>.new()
 // The reader's web as it was when the sweep of the farm's slider that's under way began.
 var sweep_start: Web? = none
 
+// What the reader's experiment was going to come to, just before their last change.
+var before_change: Experiment? = none
+
 pub var notice: Text = invitation
 pub var solved = Set<Challenge>()
 
@@ -60,6 +64,11 @@ pub live can_undo =
 
 pub live scores = @run.scores()
 pub live marked = if @chapter.has_crowd { @opened } else { @guess }
+
+// Only the workshop's final ranking is compared with what came before.
+pub live compared_with =
+  if @chapter == :workshop and @run.status == :settled { @before_change } else { none }
+pub live row_marks = if @compared_with is some(before) { marks.between(before, @run) } else { none }
 
 pub live farm_layout = if @chapter == :workshop and @own_web.has_farm() {
   FarmLayout.field(@own_web.farm.owner)
@@ -165,6 +174,7 @@ pub fn end_sweep() {
 pub fn undo_edit() {
   enter(:workshop)
   end_sweep()
+  @before_change = @own_run.skipped_ahead()
   var earlier = copy @own_web
   @edits.undo(edit earlier)
   rewire(Web { ..earlier, jump_percent: @own_web.jump_percent })
@@ -181,6 +191,7 @@ fn edit_web(changed: Web) {
   enter(:workshop)
   end_sweep()
   @edits.record(@own_web)
+  @before_change = @own_run.skipped_ahead()
   rewire(changed)
 }
 

@@ -25,3 +25,24 @@ pub fn points(tab: BrowserTab) -> List<Int> { numbers(tab, ".score .points") }
 pub fn toggle_score(tab: BrowserTab, site: Site) { tab.click(css(".score-{site.name} button")) }
 
 pub fn receipt(tab: BrowserTab) -> List<Text> { tab.texts(css(".receipt li")) }
+
+pub fn settle(tab: BrowserTab) {
+  if tab.is_enabled("Skip ahead") { tab.click("Skip ahead") }
+}
+
+pub fn toggle_link(tab: BrowserTab, from: Site, to: Site) {
+  tab.type("Link from", from.title)
+  tab.type("Link to", to.title)
+  tab.click(css(".picker button"))
+}
+
+// The list's rows, from the top.
+pub fn listed_sites(tab: BrowserTab) -> List<Site> {
+  tab.texts(css(".score .name")).map(name => Site.all.first_where(site => site.title == name) else panic("{name} isn't a page."))
+}
+
+// The gains and losses that the rows are marked with.
+pub fn gains(tab: BrowserTab) -> List<Int> {
+  signs = tab.texts(css(".gain")).filter(sign => sign != "")
+  signs.map(sign => sign.replace("−", "-").to_int() else panic("{sign} isn't a gain or a loss."))
+}

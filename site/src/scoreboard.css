@@ -29,6 +29,16 @@
 .title :global(svg) { color: var(--jump); }
 .points { color: var(--lantern); }
 
+.remark { margin: 0; padding: 0 0.6rem 0.3rem; color: var(--mist); font-size: 0.75rem; line-height: 1.35; }
+.farm-loss { padding-block: 0.4rem; color: var(--alarm); }
+
+.with-marks { grid-template-columns: 1.6rem 1fr auto auto auto; }
+.marks { position: relative; color: var(--calm); font-size: 0.75rem; white-space: nowrap; }
+.signs { display: flex; text-align: end; }
+.gain { min-width: 2.9em; }
+.move { min-width: 2.6em; }
+.down { color: var(--alarm); }
+
 .track {
   position: relative;
   grid-column: 2 / 4;

@@ -1,6 +1,8 @@
 import test_tabs { BrowserTab, css }
 import ./geometry { center }
-import ./reading { go_to, jump_slider, numbers, paused_at, points, receipt, toggle_score }
+import ./reading {
+  go_to, jump_slider, numbers, paused_at, points, receipt, settle, toggle_link, toggle_score,
+}
 import ./web { Site }
 
 with test_tabs
@@ -16,10 +18,6 @@ fn with_farm(owner: Site, size: Int) -> BrowserTab {
   tab
 }
 
-fn settle(tab: BrowserTab) {
-  if tab.is_enabled("Skip ahead") { tab.click("Skip ahead") }
-}
-
 // The Cat Blog's farm of twelve, with links back, once it has settled.
 fn winning_farm() -> BrowserTab {
   tab = with_farm(:cat, 12)
@@ -28,15 +26,14 @@ fn winning_farm() -> BrowserTab {
   tab
 }
 
-fn row(tab: BrowserTab, site: Site) -> Text { tab.texts(css(".score-{site.name} .summary"))[0] }
+// A row's rank, name and points. Its marks are for scoreboard.tests.
+fn row(tab: BrowserTab, site: Site) -> Text {
+  tab.texts(css(".score-{site.name} :is(.rank, .title, .points)")).join(" ")
+}
+
+fn rows(tab: BrowserTab) -> List<Text> { reading.listed_sites(tab).map(site => row(tab, site)) }
 
 fn worth(tab: BrowserTab) -> Text { tab.texts(css(".worth"))[0] }
-
-fn toggle_link(tab: BrowserTab, from: Site, to: Site) {
-  tab.type("Link from", from.title)
-  tab.type("Link to", to.title)
-  tab.click(css(".picker button"))
-}
 
 fn farm_settings(tab: BrowserTab) -> (Text, Text, Bool) {
   (tab.value("Farm’s owner"), tab.value(size_slider), tab.is_checked(links_back))
@@ -45,13 +42,13 @@ fn farm_settings(tab: BrowserTab) -> (Text, Text, Bool) {
 test "a farm of twelve for the Coupon Hut has the figures of “One against a dozen”" {
   tab = with_farm(:coupons, 12)
   settle(tab)
-  own = tab.texts(css(".summary"))
+  own = rows(tab)
   expect [own[0], own[1], own[12]] == ["1 Gazette 230", "2 Coupon Hut 149", "Link Farm 75"]
   expect worth(tab)
     == "The farm is worth 26 points. The Coupon Hut settles at 149 with it, and 123 without."
   go_to(tab, :farm)
   settle(tab)
-  expect tab.texts(css(".summary")) == own
+  expect rows(tab) == own
 }
 
 test "links back put the Cat Blog first, and the receipts and arrows count them" {
@@ -70,7 +67,7 @@ test "links back put the Cat Blog first, and the receipts and arrows count them"
     == ["Link Farm all 12 links 215", "Random jumps 6", "Forum 1 of its 3 links 6"]
   expect numbers(tab, ".arrow.from-farm.to-cat text") == [215]
   tab.click("Link Farm on the map")
-  expect tab.texts(css(".summary"))[12] == "Link Farm 253"
+  expect rows(tab)[12] == "Link Farm 253"
   expect receipt(tab) == ["Cat Blog 12 of its 13 links 178", "Random jumps 75"]
   expect numbers(tab, ".arrow.from-cat.to-farm text") == [178]
   expect tab.count(css(".course-farm.marked")) == 1
@@ -237,7 +234,7 @@ test "a dead end's readers jump to the trusted pages, and it lists no jumps itse
   trust(tab, [:lighthouse, :museum])
   toggle_link(tab, :tides, :gazette)
   settle(tab)
-  expect tab.texts(css(".summary"))[..4]
+  expect rows(tab)[..4]
     == ["1 Museum trusted 179", "2 Lighthouse trusted 165", "3 Gazette 133", "4 Coupon Hut 133"]
   toggle_score(tab, :tides)
   expect receipt(tab) == ["Lighthouse 1 of its 2 links 70", "Brass Band 1 of its 2 links 9"]

@@ -1,5 +1,6 @@
 // The sentences that depend on how an experiment is going.
 import ./experiment { Experiment, Status, Swing }
+import ./marks { Mark }
 import ./scores { Source }
 import ./web { Link, Site, Web, town }
 
@@ -80,6 +81,29 @@ pub fn effect_of(link: Link, before: Experiment, after: Experiment) -> Text {
   outlook = "{done} The {link.to.title} will settle at {now}"
   if before.status != :settled { return "{outlook}." }
   if now == was { "{outlook}, as before." } else { "{outlook}, instead of {was}." }
+}
+
+pub fn gain_sign(points: Int) -> Text {
+  if points > 0 { "+{points}" } else if points < 0 { "−{-points}" } else { "" }
+}
+
+pub fn move_sign(places: Int) -> Text {
+  if places > 0 { "▲{places}" } else if places < 0 { "▼{-places}" } else { "" }
+}
+
+pub fn spoken(mark: Mark) -> Text {
+  var phrases = List<Text>()
+  if mark.points != 0 {
+    verb = if mark.points > 0 { "gained" } else { "lost" }
+    phrases.push("{verb} {mark.points.abs().with_noun("point", "points")}")
+  }
+
+  if mark.places != 0 {
+    way = if mark.places > 0 { "up" } else { "down" }
+    phrases.push("{way} {mark.places.abs().with_noun("place", "places")}")
+  }
+
+  phrases.join(", ")
 }
 
 pub fn farm_worth(run: Experiment) -> Text {

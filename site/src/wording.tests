@@ -57,3 +57,16 @@ test "the reader's settings name every trusted page, and no farm that has no pag
     == "“Your web” has 0% jumps, and trusts the Cat Blog, the Ferry and the Tide Table. "
       + "The Coupon Hut has a farm of 1 page, without links back."
 }
+
+test "a mark's points and places are each told by themselves, in signs and in words" {
+  (points, places, signs, words) = each(
+    (68, 8, "+68▲8", "gained 68 points, up 8 places"),
+    (-1, -1, "−1▼1", "lost 1 point, down 1 place"),
+    (4, -1, "+4▼1", "gained 4 points, down 1 place"),
+    (1, 0, "+1", "gained 1 point"),
+    (0, 1, "▲1", "up 1 place"),
+    (0, 0, "", ""),
+  )
+  expect gain_sign(points) + move_sign(places) == signs
+  expect spoken(Mark { site: :cat, points, places }) == words
+}

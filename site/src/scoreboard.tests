@@ -1,0 +1,146 @@
+// The marks that show who gained by the last change, and who paid.
+import test_tabs { BrowserTab, css, wait }
+import ./geometry
+import ./reading { go_to, jump_slider, paused_at, settle, toggle_link }
+import ./web { Site }
+
+with test_tabs
+
+const caption = "Marks are since the last change."
+
+// A row's points and its marks.
+fn marked(tab: BrowserTab, site: Site) -> Text {
+  figures = tab.texts(css(".score-{site.name} :is(.points, .gain, .move)"))
+  figures.filter(figure => figure != "").join(" ")
+}
+
+fn marked_rows(tab: BrowserTab) -> List<Text> {
+  reading.listed_sites(tab).map(site => "{site.title} {marked(tab, site)}")
+}
+
+fn has_no_marks(tab: BrowserTab) -> Bool { tab.count(css(".marks, .since, .farm-loss")) == 0 }
+
+fn with_good_link() -> BrowserTab {
+  tab = paused_at(:workshop)
+  toggle_link(tab, :gazette, :cat)
+  settle(tab)
+  tab
+}
+
+const good_link_rows: List<Text> = [
+  "Gazette 244 +14", "Coupon Hut 168 +45 ▲1", "Tavern 113 −36 ▼1", "Cat Blog 91 +68 ▲8",
+  "Lighthouse 82 −28 ▼1", "Tide Table 66 −16 ▼1", "Museum 47 −12 ▼1", "Brass Band 45 −10 ▼1",
+  "Ferry 45 −10 ▼1", "Bakery 42 −6 ▼1", "Forum 32 −6 ▼1", "Bait Shop 25 −3 ▼1",
+]
+
+test "there are no marks until a change has settled, and then every row has its own" {
+  set_time_limit(120s)
+  tab = paused_at(:workshop)
+  expect tab.is_visible("Final ranking") and has_no_marks(tab)
+  toggle_link(tab, :gazette, :cat)
+  expect has_no_marks(tab)
+  tab.click("Play")
+  wait(20s)
+  expect marked_rows(tab) == good_link_rows
+  expect tab.texts(css(".remark")) == [caption]
+}
+
+test "a screen reader hears the marks as words" {
+  tab = with_good_link()
+  expect tab.name_of(css(".score-cat button")) == "4 Cat Blog 91 gained 68 points, up 8 places"
+  expect tab.name_of(css(".score-tavern button")) == "3 Tavern 113 lost 36 points, down 1 place"
+  expect tab.name_of(css(".score-gazette button")) == "1 Gazette 244 gained 14 points"
+}
+
+test "another chapter and spreading the crowd out aren't changes, and Undo is" {
+  set_time_limit(120s)
+  tab = with_good_link()
+  go_to(tab, :farm)
+  tab.type(css(".current input"), "40")
+  settle(tab)
+  expect tab.is_visible("Final ranking") and has_no_marks(tab)
+  go_to(tab, :workshop)
+  expect marked_rows(tab) == good_link_rows
+  tab.click("Spread the crowd out again")
+  expect has_no_marks(tab)
+  settle(tab)
+  expect marked_rows(tab) == good_link_rows
+
+  tab.click("Undo")
+  settle(tab)
+  expect marked_rows(tab) == [
+    "Gazette 230 −14", "Tavern 149 +36 ▲1", "Coupon Hut 123 −45 ▼1", "Lighthouse 110 +28 ▲1",
+    "Tide Table 82 +16 ▲1", "Museum 59 +12 ▲1", "Brass Band 55 +10 ▲1", "Ferry 55 +10 ▲1",
+    "Bakery 48 +6 ▲1", "Forum 38 +6 ▲1", "Bait Shop 28 +3 ▲1", "Cat Blog 23 −68 ▼8",
+  ]
+}
+
+test "a change is measured from a final result that the reader didn't wait for" {
+  tab = paused_at(:workshop)
+  toggle_link(tab, :gazette, :cat)
+  toggle_link(tab, :tides, :gazette)
+  tab.click("Skip ahead")
+  expect [Site.gazette, Site.cat, Site.bakery, Site.band, Site.ferry].map(site => marked(tab, site))
+    == ["206 −38", "87 −4", "49 +7 ▲2", "49 +4 ▼1", "49 +4 ▼1"]
+}
+
+test "drawing a link that's already there isn't a change" {
+  tab = with_good_link()
+  for site in [Site.gazette, Site.cat] {
+    tab.point_at(css(".map > svg"), geometry.center(site).x, geometry.center(site).y)
+    if site == :gazette { tab.pointer_down() } else { tab.pointer_up() }
+  }
+
+  expect tab.is_visible("The Gazette already links to the Cat Blog.")
+  expect marked_rows(tab) == good_link_rows
+}
+
+test "a change to or from a web that oscillates has no marks" {
+  tab = paused_at(:workshop)
+  toggle_link(tab, :coupons, :gazette)
+  toggle_link(tab, :coupons, :cat)
+  tab.type(css(jump_slider), "0")
+  tab.click("Skip ahead")
+  expect tab.is_visible("Ranking withheld") and has_no_marks(tab)
+  tab.click("Restore Saltby")
+  settle(tab)
+  expect tab.is_visible("Final ranking") and tab.count(css(".marks")) == 0
+  expect tab.texts(css(".remark"))
+    == ["No marks: before the last change, the shares kept oscillating."]
+}
+
+// The Cat Blog's farm of twelve, with links back, once it has settled.
+fn winning_farm() -> BrowserTab {
+  tab = paused_at(:workshop)
+  tab.type("Farm’s owner", "Cat Blog")
+  tab.type("Pages in the farm", "12")
+  tab.click("The owner links back")
+  settle(tab)
+  tab
+}
+
+test "links back and trust are changes, and the farm has points but no places" {
+  tab = winning_farm()
+  expect [Site.cat, Site.gazette, Site.farm].map(site => marked(tab, site))
+    == ["227 +149 ▲4", "123 −90 ▼1", "253 +178"]
+  tab.click("Trust the Lighthouse")
+  settle(tab)
+  expect [Site.lighthouse, Site.cat, Site.farm].map(site => marked(tab, site))
+    == ["227 +168 ▲4", "35 −192 ▼8", "27 −226"]
+  expect tab.texts(css(".remark")) == [caption]
+}
+
+test "a line under the list gives the loss of a farm that's removed" {
+  tab = winning_farm()
+  tab.click("Restore Saltby")
+  expect has_no_marks(tab)
+  settle(tab)
+  expect (marked(tab, :gazette), marked(tab, :cat)) == ("230 +107 ▲1", "23 −204 ▼11")
+  expect reading.gains(tab).sum() == 253
+  expect tab.texts(css(".scores + .farm-loss"))
+    == ["The Link Farm was removed, and lost 253 points."]
+
+  tab.click("Undo")
+  settle(tab)
+  expect marked(tab, :farm) == "253 +253" and tab.texts(css(".remark")) == [caption]
+}
