@@ -1,5 +1,6 @@
 // What the reader has done so far, and what's on the stage.
 import extra/undo
+import ./baseline { Baseline }
 import ./challenges { Challenge }
 import ./chapters { Chapter }
 import ./experiment { Experiment }
@@ -50,8 +51,8 @@ var edits = undo.History<Web>.new()
 // The reader's web as it was when the sweep of the farm's slider that's under way began.
 var sweep_start: Web? = none
 
-// What the reader's experiment was going to come to, just before their last change.
-var before_change: Experiment? = none
+// Unlike Undo, the marks count a change to the chance of a jump.
+var baseline = Baseline()
 
 pub var notice: Text = invitation
 pub var solved = Set<Challenge>()
@@ -66,8 +67,12 @@ pub live scores = @run.scores()
 pub live marked = if @chapter.has_crowd { @opened } else { @guess }
 
 // Only the workshop's final ranking is compared with what came before.
-pub live compared_with =
-  if @chapter == :workshop and @run.status == :settled { @before_change } else { none }
+pub live compared_with = if @chapter == :workshop and @run.status == :settled {
+  @baseline.before(@own_web)
+} else {
+  none
+}
+
 pub live row_marks = if @compared_with is some(before) { marks.between(before, @run) } else { none }
 
 pub live farm_layout = if @chapter == :workshop and @own_web.has_farm() {
@@ -135,8 +140,11 @@ pub fn jump_percent_in(place: Chapter) -> Percent {
 // A chapter's controls can be in reach before it has scrolled onto the stage.
 pub fn set_jump_percent(place: Chapter, jump_percent: Percent) {
   enter(place)
+  if place == :workshop { @baseline.note_slide(@own_run) }
   rewire(Web { ..@run.web, jump_percent })
 }
+
+pub fn end_jump_sweep() { @baseline.end_sweep(@own_web) }
 
 pub fn add_link(link: Link) {
   if @own_web.links.has(link) {
@@ -163,18 +171,20 @@ pub fn toggle_trust(site: TownSite) { edit_web(@own_web.trust_toggled(site)) }
 pub fn sweep_farm_to(size: FarmSize) {
   enter(:workshop)
   if @sweep_start is none { @sweep_start = @own_web }
+  @baseline.note_slide(@own_run)
   rewire(Web { ..@own_web, farm: Farm { ..@own_web.farm, size } })
 }
 
 pub fn end_sweep() {
   before = @sweep_start.take() else return
+  @baseline.end_sweep(@own_web)
   if before.farm != @own_web.farm { @edits.record(before) }
 }
 
 pub fn undo_edit() {
   enter(:workshop)
   end_sweep()
-  @before_change = @own_run.skipped_ahead()
+  @baseline.note_change(@own_run)
   var earlier = copy @own_web
   @edits.undo(edit earlier)
   rewire(Web { ..earlier, jump_percent: @own_web.jump_percent })
@@ -191,7 +201,7 @@ fn edit_web(changed: Web) {
   enter(:workshop)
   end_sweep()
   @edits.record(@own_web)
-  @before_change = @own_run.skipped_ahead()
+  @baseline.note_change(@own_run)
   rewire(changed)
 }
 

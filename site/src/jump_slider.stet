@@ -1,6 +1,7 @@
 // Sets how often the wanderers in one chapter jump.
 import ./chapters { Chapter }
 import ./essay
+import ./slider { Slider }
 import ./web { Percent }
 
 pub view JumpSlider(chapter: Chapter, most: Percent = 100) {
@@ -8,13 +9,13 @@ pub view JumpSlider(chapter: Chapter, most: Percent = 100) {
 
   <label class="slider">
     <span>"Chance of a random jump " <strong>"{@percent}%"</strong></span>
-    <input
-      type="range"
+    <Slider
       aria-label="Chance of a random jump"
       min="0"
       max={most}
       value={@percent}
       on.input={essay.set_jump_percent(chapter, value)}
+      on.let_go={essay.end_jump_sweep()}
     />
   </label>
 }

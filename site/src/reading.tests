@@ -38,11 +38,31 @@ pub fn toggle_link(tab: BrowserTab, from: Site, to: Site) {
 
 // The list's rows, from the top.
 pub fn listed_sites(tab: BrowserTab) -> List<Site> {
-  tab.texts(css(".score .name")).map(name => Site.all.first_where(site => site.title == name) else panic("{name} isn't a page."))
+  tab.texts(css(".score .name")).map(
+    name => Site.all.first_where(site => site.title == name) else panic("{name} isn't a page.")
+  )
 }
 
 // The gains and losses that the rows are marked with.
 pub fn gains(tab: BrowserTab) -> List<Int> {
   signs = tab.texts(css(".gain")).filter(sign => sign != "")
   signs.map(sign => sign.replace("−", "-").to_int() else panic("{sign} isn't a gain or a loss."))
+}
+
+// Drags a slider's thumb through these fractions of its length.
+pub fn sweep(tab: BrowserTab, slider: Str, stops: [F64], is_touch: Bool) {
+  tab.focus(slider)
+  box = tab.bounding_box(slider)
+  for i, stop in stops {
+    (x, y) = (8.0 + stop * (box.width - 16.0), box.height / 2.0)
+    match (is_touch, i) {
+      (true, 0) => tab.finger_down(slider, x, y)
+      (true, _) => tab.finger_move(slider, x, y)
+      else => tab.point_at(slider, x, y)
+    }
+
+    if i == 0 and not is_touch { tab.pointer_down() }
+  }
+
+  if is_touch { tab.finger_up() } else { tab.pointer_up() }
 }

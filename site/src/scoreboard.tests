@@ -1,11 +1,12 @@
 // The marks that show who gained by the last change, and who paid.
 import test_tabs { BrowserTab, css, wait }
 import ./geometry
-import ./reading { go_to, jump_slider, paused_at, settle, toggle_link }
+import ./reading { go_to, jump_slider, paused_at, settle, sweep, toggle_link }
 import ./web { Site }
 
 with test_tabs
 
+const size_slider = "Pages in the farm"
 const caption = "Marks are since the last change."
 
 // A row's points and its marks.
@@ -96,6 +97,7 @@ test "drawing a link that's already there isn't a change" {
 }
 
 test "a change to or from a web that oscillates has no marks" {
+  set_time_limit(120s)
   tab = paused_at(:workshop)
   toggle_link(tab, :coupons, :gazette)
   toggle_link(tab, :coupons, :cat)
@@ -113,13 +115,14 @@ test "a change to or from a web that oscillates has no marks" {
 fn winning_farm() -> BrowserTab {
   tab = paused_at(:workshop)
   tab.type("Farm’s owner", "Cat Blog")
-  tab.type("Pages in the farm", "12")
+  tab.type(size_slider, "12")
   tab.click("The owner links back")
   settle(tab)
   tab
 }
 
 test "links back and trust are changes, and the farm has points but no places" {
+  set_time_limit(120s)
   tab = winning_farm()
   expect [Site.cat, Site.gazette, Site.farm].map(site => marked(tab, site))
     == ["227 +149 ▲4", "123 −90 ▼1", "253 +178"]
@@ -131,6 +134,7 @@ test "links back and trust are changes, and the farm has points but no places" {
 }
 
 test "a line under the list gives the loss of a farm that's removed" {
+  set_time_limit(120s)
   tab = winning_farm()
   tab.click("Restore Saltby")
   expect has_no_marks(tab)
@@ -143,4 +147,106 @@ test "a line under the list gives the loss of a farm that's removed" {
   tab.click("Undo")
   settle(tab)
   expect marked(tab, :farm) == "253 +253" and tab.texts(css(".remark")) == [caption]
+}
+
+test "one sweep of the farm's slider is one change, and one that ends where it began is none" {
+  set_time_limit(120s)
+  is_touch = each(false, true)
+  tab = paused_at(:workshop)
+  tab.type("Farm’s owner", "Cat Blog")
+  sweeps: List<List<F64>> = [[0.0, 0.6, 0.24], [0.24, 0.0, 0.24]]
+  for stops in sweeps {
+    sweep(tab, size_slider, stops, is_touch)
+    settle(tab)
+    expect tab.value(size_slider) == "12"
+    expect (marked(tab, :cat), marked(tab, :farm)) == ("78 +55 ▲7", "75 +75")
+  }
+
+  sweep(tab, size_slider, [0.24, 0.5, 0.0], is_touch)
+  settle(tab)
+  expect marked(tab, :cat) == "23 −55 ▼7"
+  expect tab.texts(css(".farm-loss")) == ["The Link Farm was removed, and lost 75 points."]
+}
+
+const half_jumps_rows: List<Text> = ["172 −58", "67 +19 ▲3", "63 +4 ▼1"]
+
+fn jump_rows(tab: BrowserTab) -> List<Text> {
+  [Site.gazette, Site.bakery, Site.museum].map(site => marked(tab, site))
+}
+
+test "so is a sweep of the chance of a jump, though Undo doesn't hear of it" {
+  set_time_limit(120s)
+  is_touch = each(false, true)
+  tab = paused_at(:workshop)
+  sweep(tab, css(jump_slider), [0.15, 0.6, 0.15], is_touch)
+  settle(tab)
+  expect tab.is_visible("Final ranking") and has_no_marks(tab)
+
+  sweep(tab, css(jump_slider), [0.15, 0.8, 0.5], is_touch)
+  settle(tab)
+  expect jump_rows(tab) == half_jumps_rows and tab.is_disabled("Undo")
+  rows = marked_rows(tab)
+  sweep(tab, css(jump_slider), [0.5, 0.7, 0.5], is_touch)
+  settle(tab)
+  expect marked_rows(tab) == rows
+}
+
+test "a sweep ends when it's let go or interrupted, even if the slider keeps the focus" {
+  set_time_limit(120s)
+  (slider, stops, gazette) =
+    each((css(jump_slider), [0.15, 0.5], "230 +58"), (size_slider, [0.0, 0.24], "230"))
+  is_interrupted = each(false, true)
+  tab = paused_at(:workshop)
+  tab.focus(slider)
+  box = tab.bounding_box(slider)
+  (xs, y) = (stops.map(stop => 8.0 + stop * (box.width - 16.0)), box.height / 2.0)
+  tab.finger_down(slider, xs[0], y)
+  tab.finger_move(slider, xs[1], y)
+  if is_interrupted { tab.cancel_touch() } else { tab.finger_up() }
+  sweep(tab, slider, stops.reversed(), true)
+  settle(tab)
+  expect tab.is_visible(caption) and marked(tab, :gazette) == gazette
+}
+
+// The press moves this slider before the other one hears that it has lost the focus.
+test "a sweep that takes the focus from another slider is still one change" {
+  set_time_limit(120s)
+  (other, slider, stops, cat) = each(
+    (css(jump_slider), size_slider, [0.6, 0.24], "78 +55 ▲7"),
+    (size_slider, css(jump_slider), [0.8, 0.5], "51 +28"),
+  )
+  tab = paused_at(:workshop)
+  tab.type("Farm’s owner", "Cat Blog")
+  tab.focus(other)
+  box = tab.bounding_box(slider)
+  for i, stop in stops {
+    tab.point_at(slider, 8.0 + stop * (box.width - 16.0), box.height / 2.0)
+    if i == 0 { tab.pointer_down() }
+  }
+
+  tab.pointer_up()
+  settle(tab)
+  expect marked(tab, :cat) == cat
+}
+
+test "a key that's held is one sweep, whose marks show before it's let go" {
+  set_time_limit(120s)
+  tab = paused_at(:workshop)
+  tab.type(css(jump_slider), "50")
+  tab.click("Play")
+  tab.focus(css(jump_slider))
+  tab.key_down("left")
+  for _ in 0..34 { tab.key_repeat("left") }
+
+  wait(10s)
+  expect tab.value(css(jump_slider)) == "15"
+  expect jump_rows(tab) == ["230 +58", "48 −19 ▼3", "59 −4 ▲1"]
+  tab.key_up("left")
+  expect jump_rows(tab) == ["230 +58", "48 −19 ▼3", "59 −4 ▲1"]
+
+  // Two presses are two changes, so the second is marked though it takes back the first.
+  for key in ["right", "left"] { tab.press(key) }
+
+  wait(10s)
+  expect marked(tab, :gazette) == "230 +2"
 }

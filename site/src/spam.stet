@@ -2,6 +2,7 @@
 import icons { Icon }
 import ./essay
 import ./portraits
+import ./slider { Slider }
 import ./web { Farm, largest_farm, town }
 import ./wording
 
@@ -41,30 +42,16 @@ pub view Farming() {
   </div>
 }
 
-// A sweep lasts until the pointer or the key is let go. `change` alone can't tell: it comes with
-// each repeat of a held key, and doesn't come after a drag that ends where it began.
 view SizeSlider() {
-  var is_key_down = false
-
-  fn let_go() {
-    @is_key_down = false
-    essay.end_sweep()
-  }
-
   <label class="slider">
     <span>"Pages in the farm " <strong>"{@farm.size}"</strong></span>
-    <input
-      type="range"
+    <Slider
       aria-label="Pages in the farm"
       min="0"
       max={largest_farm}
       value={@farm.size}
       on.input={essay.sweep_farm_to(value)}
-      on.change={if not @is_key_down { let_go() }}
-      on.keydown={@is_key_down = true}
-      on.keyup={let_go()}
-      on.pointerup={let_go()}
-      on.blur={let_go()}
+      on.let_go={essay.end_sweep()}
     />
   </label>
 }

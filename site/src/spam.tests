@@ -1,7 +1,7 @@
 import test_tabs { BrowserTab, css }
 import ./geometry { center }
 import ./reading {
-  go_to, jump_slider, numbers, paused_at, points, receipt, settle, toggle_link, toggle_score,
+  go_to, jump_slider, numbers, paused_at, points, receipt, settle, sweep, toggle_link, toggle_score,
 }
 import ./web { Site }
 
@@ -120,32 +120,14 @@ test "Undo takes back one change at a time, and leaves the chance of a jump alon
   expect tab.is_disabled("Undo") and tab.value(css(jump_slider)) == "40"
 }
 
-// Drags the slider's thumb through these fractions of its length.
-fn sweep(tab: BrowserTab, stops: [F64], is_touch: Bool) {
-  tab.focus(size_slider)
-  box = tab.bounding_box(size_slider)
-  for i, stop in stops {
-    (x, y) = (8.0 + stop * (box.width - 16.0), box.height / 2.0)
-    match (is_touch, i) {
-      (true, 0) => tab.finger_down(size_slider, x, y)
-      (true, _) => tab.finger_move(size_slider, x, y)
-      else => tab.point_at(size_slider, x, y)
-    }
-
-    if i == 0 and not is_touch { tab.pointer_down() }
-  }
-
-  if is_touch { tab.finger_up() } else { tab.pointer_up() }
-}
-
 test "one sweep of the slider is one change, and one that ends where it began is none" {
   set_time_limit(120s)
   is_touch = each(false, true)
   tab = paused_at(:workshop)
-  sweep(tab, [0.0, 0.3, 0.0], is_touch)
+  sweep(tab, size_slider, [0.0, 0.3, 0.0], is_touch)
   expect tab.is_disabled("Undo")
-  sweep(tab, [0.0, 0.2, 0.6, 1.0], is_touch)
-  sweep(tab, [1.0, 0.7, 0.5], is_touch)
+  sweep(tab, size_slider, [0.0, 0.2, 0.6, 1.0], is_touch)
+  sweep(tab, size_slider, [1.0, 0.7, 0.5], is_touch)
   expect tab.value(size_slider) == "25"
   tab.click("Undo")
   expect tab.value(size_slider) == "50"
@@ -293,7 +275,7 @@ test "the farm and the trust can be set on a phone, and fit it" {
   tab = paused_at(:workshop)
   tab.resize(width, height)
   tab.press_in("Next: Rewire it yourself", "enter")
-  sweep(tab, [0.0, 1.0], true)
+  sweep(tab, size_slider, [0.0, 1.0], true)
   for control in [links_back, "Trust the Lighthouse"] {
     tab.focus(control)
     tab.tap(control)
