@@ -1,4 +1,4 @@
-.scores { margin: 0; padding: 0; list-style: none; }
+.scores { margin: 0; padding: 0; list-style: none; container-type: inline-size; }
 .ranked { animation: unveil 0.7s; }
 
 @keyframes unveil {
@@ -29,16 +29,6 @@
 .title :global(svg) { color: var(--jump); }
 .points { color: var(--lantern); }
 
-.remark { margin: 0; padding: 0 0.6rem 0.3rem; color: var(--mist); font-size: 0.75rem; line-height: 1.35; }
-.farm-loss { padding-block: 0.4rem; color: var(--alarm); }
-
-.with-marks { grid-template-columns: 1.6rem 1fr auto auto auto; }
-.marks { position: relative; color: var(--calm); font-size: 0.75rem; white-space: nowrap; }
-.signs { display: flex; text-align: end; }
-.gain { min-width: 2.9em; }
-.move { min-width: 2.6em; }
-.down { color: var(--alarm); }
-
 .track {
   position: relative;
   grid-column: 2 / 4;
@@ -62,6 +52,35 @@
   height: 8px;
   background: var(--moon);
   transition: left 0.5s;
+}
+
+.remark {
+  margin: 0;
+  padding: 0 0.6rem 0.3rem;
+  color: var(--mist);
+  font-size: 0.75rem;
+  line-height: 1.35;
+}
+
+.farm-loss { padding-block: 0.4rem; color: var(--alarm); }
+
+.marks { position: relative; color: var(--calm); font-size: 0.75rem; white-space: nowrap; }
+.signs { display: flex; text-align: end; }
+.gain { min-width: 3em; }
+.move { min-width: 2.6em; }
+.down { color: var(--alarm); }
+
+/* The points stay in their column, over the total, so the marks go between them and the name. */
+.with-marks { grid-template-columns: 1.6rem 1fr auto 2.4em auto; }
+.with-marks .marks { grid-area: 1 / 3; }
+.with-marks .points { text-align: end; }
+.with-marks .track { grid-column: 2 / 5; }
+
+/* Where that would squeeze a name, they go under the points, beside a shorter bar. */
+@container (width < 16.5rem) {
+  .with-marks { grid-template-columns: 1.6rem 1fr auto auto; row-gap: 0; }
+  .with-marks .marks { grid-area: 2 / 3; line-height: 1; }
+  .with-marks .track { grid-area: 2 / 2; }
 }
 
 .total {

@@ -250,3 +250,23 @@ test "a key that's held is one sweep, whose marks show before it's let go" {
   wait(10s)
   expect marked(tab, :gazette) == "230 +2"
 }
+
+test "names, scores and marks can all be read on a phone, and in the narrowest list" {
+  set_time_limit(120s)
+  (width, height) = each((320, 640), (568, 320), (1100, 700), (1440, 900))
+  tab = winning_farm()
+  tab.click("Trust the Lighthouse")
+  settle(tab)
+  tab.resize(width, height)
+  tab.press_in("Next: Rewire it yourself", "enter")
+  if width < 1100 { tab.tap("List") }
+
+  expect marked(tab, :lighthouse) == "227 +168 ▲4"
+  expect not tab.overflows_horizontally(css("html, .panel, .summary, .title, .points, .signs > *"))
+  parts = tab.bounding_boxes(css(".summary :is(.title, .points, .signs, .track)"))
+  expect parts.size == 13 * 4
+  for i, part in parts { expect parts[..i].all(other => not other.overlaps(part)) }
+
+  // No name is squeezed onto a second line.
+  expect tab.bounding_boxes(css(".score .name")).all(name => name.height < 20.0)
+}
