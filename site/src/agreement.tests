@@ -33,7 +33,7 @@ pub fn expect_agreement(tab: BrowserTab) {
   }
 
   [headline, explanation] = tab.texts(css(".outcome > *")) else {
-    expect tab.count(css(".points, .rank, .site tspan, .board-title")) == 0
+    expect tab.count(css(".points, .rank, .site tspan, .board-title, .marks, .remark")) == 0
     return
   }
 
@@ -52,12 +52,24 @@ pub fn expect_agreement(tab: BrowserTab) {
     expect names == Site.all[..names.size].map(site => "{site.title}")
   }
 
-  if tab.count(css("#chapter-workshop.current")) == 1 {
+  is_in_workshop = tab.count(css("#chapter-workshop.current")) == 1
+  if is_in_workshop and is_settled {
+    expect reading.gains(tab).sum() == farm_loss(tab)
+  } else {
+    expect tab.count(css(".marks, .remark")) == 0
+  }
+
+  if is_in_workshop {
     expect column_of(cells, own_column).has("withheld") == is_oscillating
     if is_settled { expect own_outcome(cells) == rows }
     expect names.size == cells.size / table_width and (names.last() == "Link Farm") == has_farm
     if has_farm and is_oscillating { expect tab.has_text(css(".worth"), "withheld") }
   }
+}
+
+fn farm_loss(tab: BrowserTab) -> Int {
+  tab.texts(css(".farm-loss"))
+    .sum(line => line.words().list().filter_map(word => word.to_int()).sum())
 }
 
 table board_title(headline: Str) -> Text {
@@ -110,7 +122,7 @@ type Step =
   | trust(TownSite)
 
 test "through every change of verdict, the page shows what the rules work out" {
-  set_time_limit(120s)
+  set_time_limit(240s)
   steps: List<Step> = [
     :jumps(0), :click, :skip_ahead,
     // The Coupon Hut becomes a dead end, and then closes a circle with the Cat Blog.
@@ -120,13 +132,21 @@ test "through every change of verdict, the page shows what the rules work out" {
     :toggle(:tides, :gazette), :start_over,
     // The Coupon Hut's farm closes another circle, and jumps to a trusted page then mend it.
     :resize(5), :toggle(:coupons, :cat), :link_back, :skip_ahead, :trust(:museum), :jumps(30),
-    :skip_ahead, :resize(0),
+    :skip_ahead, :resize(0), :skip_ahead,
+    // Without jumps, spreading the crowd out gives another outcome, and so other marks.
+    :jumps(0), :skip_ahead, :start_over, :skip_ahead,
   ]
   tab = paused_at(:workshop)
   var run = Experiment(saltby.with_jumps).skipped_ahead(), headlines = Set<Text>()
+  var before_change = copy run
   for step in steps {
+    if step is not :click | :skip_ahead | :start_over { before_change = run.skipped_ahead() }
     run = after(step, tab, run)
     expect_agreement(tab)
+    expect tab.texts(css(".signs"))
+        .map(signs => signs.replace(" ", ""))
+        .filter(signs => signs != "")
+      == differences(before_change, run)
     expect listed(tab) == run.scores().rows.map(row => "{row.site.title} {row.points}")
     expect tab.texts(css(".rank")) == run.scores().rows.filter_map(row => rank_of(run, row.site))
     expect own_outcome(table_cells(tab)) == promised(run)
@@ -134,6 +154,23 @@ test "through every change of verdict, the page shows what the rules work out" {
   }
 
   expect headlines.size == 3
+}
+
+// The marks that the list should have, from the top, worked out from the two lists' own figures.
+fn differences(before: Experiment, now: Experiment) -> List<Text> {
+  if before.status != :settled or now.status != :settled { return [] }
+
+  marks = now.scores().rows.map(row => {
+    had = before.scores().rows.first_where(other => other.site == row.site)?.points else 0
+    climb = (before.rank(row.site) else 0) - (now.rank(row.site) else 0)
+    signed(row.points - had, "+", "−") + signed(climb, "▲", "▼")
+  })
+
+  marks.filter(mark => mark != "")
+}
+
+fn signed(number: Int, up: Str, down: Str) -> Text {
+  if number == 0 { "" } else { "{if number > 0 { up } else { down }}{number.abs()}" }
 }
 
 fn promised(run: Experiment) -> List<Text> {
