@@ -1,7 +1,9 @@
 // Who gained by a change to the web, and who paid.
 import ./experiment { Experiment }
 import ./scores { Scores }
-import ./web { Site }
+import ./web { Site, Web, town }
+
+part proofs/marks
 
 // The points and the places that a row gained. A loss is negative.
 pub data Mark { site: Site, points: Int, places: Int }
@@ -30,14 +32,24 @@ pub fn between(before: Experiment, now: Experiment) -> Marks? {
   if before.status != :settled or now.status != :settled { return none }
 
   (earlier, later) = (before.scores(), now.scores())
-  rows = now.web.sites().map(site => Mark {
-    site,
-    points: points_at(site, later) - points_at(site, earlier),
-    places: places_gained(site, before, now),
-  })
+  var rows = List<Mark>()
+  for done, site in now.web.sites() {
+    invariant rows.sum(mark => mark.points)
+      == credited_to(now.web.sites()[..done], later) - credited_to(now.web.sites()[..done], earlier)
 
+    points = points_at(site, later, now.web) - points_at(site, earlier, before.web)
+    rows.push(Mark { site, points, places: places_gained(site, before, now) })
+  }
+
+  proof each_point_is_counted_once(earlier)
+  proof each_point_is_counted_once(later)
+  proof no_row_no_points(earlier, before.web)
+  proof no_row_no_points(later, now.web)
   is_farm_removed = before.web.has_farm() and not now.web.has_farm()
-  Marks { rows, farm_loss: if is_farm_removed { points_at(:farm, earlier) } else { none } }
+  Marks {
+    rows,
+    farm_loss: if is_farm_removed { points_at(:farm, earlier, before.web) } else { none },
+  }
 }
 
 // The farm has no places, and a new one gains all its points.
@@ -53,11 +65,23 @@ pub spec fn Mark.is_difference(self, before: Experiment, now: Experiment) -> Boo
 }
 
 // A farm that isn't there has none.
-fn points_at(site: Site, shares: Scores) -> Int {
-  shares.rows.sum(row => if row.site == site { row.points } else { 0 })
+fn points_at(site: Site, shares: Scores, on: Web) -> Int {
+  proved require shares.cover(on)
+  claim result == if on.includes(site) { shares.of(site).points } else { 0 }
+  claim result == credited(site, shares)
+
+  proof each_row_is_its_sites_only_one(shares, on)
+  proof no_row_no_points(shares, on)
+  if site == :farm and not on.has_farm() { 0 } else { shares.of(site).points }
 }
 
 fn places_gained(site: Site, before: Experiment, now: Experiment) -> Int {
+  claim if before.rank(site) is some(was) and now.rank(site) is some(place) {
+    was - result == place
+  } else {
+    result == 0
+  }
+
   (some(was), some(place)) = (before.rank(site), now.rank(site)) else return 0
   was - place
 }
