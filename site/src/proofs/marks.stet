@@ -22,7 +22,6 @@ proof fn each_point_is_counted_once(shares: Scores) {
     site => credited(site, shares),
     row => row.points,
   )
-  sum_join(town, [Site.farm], site => credited(site, shares))
 }
 
 proof fn no_row_no_points(shares: Scores, on: Web) {
@@ -36,7 +35,6 @@ proof fn each_row_is_its_sites_only_one(shares: Scores, on: Web) {
   require shares.cover(on)
   claim every row in shares.rows { credited(row.site, shares) == row.points }
 
-  prove web.has_no_repeats(shares.rows.map(row => row.site))
   prove every at, own in shares.rows { credited(own.site, shares) == own.points } by {
     sum_differs_at(
       shares.rows,
