@@ -270,3 +270,31 @@ test "names, scores and marks can all be read on a phone, and in the narrowest l
   // No name is squeezed onto a second line.
   expect tab.bounding_boxes(css(".score .name")).all(name => name.height < 20.0)
 }
+
+test "a starved farm comes and goes with the ranking still up, and has no gain or loss" {
+  tab = paused_at(:workshop)
+  tab.click("Trust the Museum")
+  settle(tab)
+  tab.type(size_slider, "50")
+  expect tab.count(css(".marks")) == 13 and tab.texts(css(".signs")).all(signs => signs == "")
+  tab.type(size_slider, "0")
+  expect tab.count(css(".marks")) == 12 and tab.texts(css(".signs")).all(signs => signs == "")
+  expect tab.texts(css(".remark")) == [caption, "The Link Farm was removed, and lost 0 points."]
+}
+
+test "without jumps, the marks follow a new outcome from the same “before”" {
+  set_time_limit(120s)
+  tab = paused_at(:workshop)
+  tab.type(css(jump_slider), "0")
+  toggle_link(tab, :tides, :gazette)
+  settle(tab)
+  expect marked(tab, :tides) == "1000 +911 ▲4"
+
+  // The whole crowd is stuck at the Tide Table, so a second dead end gets nobody until it's spread.
+  toggle_link(tab, :coupons, :gazette)
+  settle(tab)
+  expect (marked(tab, :tides), marked(tab, :coupons)) == ("1000", "0")
+  tab.click("Spread the crowd out again")
+  settle(tab)
+  expect (marked(tab, :tides), marked(tab, :coupons)) == ("275 −725 ▼1", "725 +725 ▲1")
+}
