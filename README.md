@@ -2,7 +2,7 @@
 
 A scrolling essay about ranking pages by their links. You guess the most important of a harbor town's twelve pages, and watch a thousand wanderers settle the question. Then come a dead end, a closed circle, the random jump that mends both, and a link farm. At the end you build a farm that wins, and beat it by sending jumps to trusted pages.
 
-Scroll to move on, and pick any page to open its score. The buttons under the map pause, step and skip ahead. In the last chapter, drag between pages to add a link and click an arrow to cut one, or use the two menus. The controls for the farm and for trust are below those. With a keyboard, each chapter's first Tab stop skips to the map, and the map's first leads back. Nothing is saved.
+Scroll to move on, and pick any page to open its score. The buttons under the map pause, step and skip ahead. In the last chapter, drag between pages to add a link and click an arrow to cut one, or use the two menus. The controls for the farm and for trust are below those. Once the shares settle, the list marks who gained by your last change, and who paid. With a keyboard, each chapter's first Tab stop skips to the map, and the map's first leads back. Nothing is saved.
 
 It's written in Stet, whose pages are experimental, and has only been tried in Chromium.
 
@@ -49,7 +49,7 @@ Trust:
 Undo and the challenges:
 
 - Undo takes back the last change to the links, the farm or the trust. It leaves the chance of a jump alone, and the crowd where it is. Restoring Saltby clears the farm and the trust too, and can be undone.
-- One sweep of the farm's slider is one step for Undo, unless it ends where it began. A sweep lasts while the pointer or a key is held down, so separate presses of a key are separate sweeps.
+- One sweep of the farm's slider is one step for Undo, unless it ends where it began. A sweep lasts while the pointer or a key is held down, so separate presses of a key are separate sweeps, and a touch that's interrupted ends one.
 - The first two challenges count only with no farm and no trust. The fourth needs 15% jumps, Saltby's own links, no trust and a farm of at most seven pages.
 
 The marks:
@@ -91,23 +91,30 @@ These hold for every web, with any farm and any trust, for calls that return. Th
 - A page's rank is one more than the number of pages that are ahead of its tie. It's never ranked behind a smaller share, shares within a thousandth of a point tie, and a lead of over twelve thousandths always counts.
 - A page is marked as tied just when another has its rank.
 
+**The marks**
+
+- Two experiments have marks just when both have settled. Each row then has one, which is the exact difference in its points and in its rank. The farm moves no places, and a new one gains all its points.
+- A farm's loss is given just when it was removed, and is all that it had. Counting that, the gains and losses total exactly 0.
+- There's no "before" until a change or a sweep is noted. After a change, it's the experiment as it stood, skipped ahead to its verdict. A sweep is measured from where it began, however far it goes, unless the web is back there, when the earlier "before" stands. Letting go doesn't alter it. That the controls note just the right changes and sweeps is only tested.
+
 **The verdict**
 
 - An experiment is called oscillating just when one more click would move a share of its forecast crowd by over a thousandth of a point. It then has no ranks and no final scores, and keeps its pages in their fixed order.
 - The forecast is given the crowd that's on the stage, at the start and at each rewiring. Clicking and skipping ahead never change it, and skipping ahead always reaches its verdict.
 - Each click on the stage is a real one until the shares settle, and they settle just when a click comes within a point of a steady forecast on every page. Skipping ahead to a ranking puts the forecast on the stage.
 
-Moving a crowd by a click, and working out scores and ranks, never panic. The proofs take Stet's own libraries on trust, and assume that the forecast returns. The worth's also assume that the rewiring and the scores that it asks for return.
+Moving a crowd by a click, and working out scores and ranks, never panic. The proofs take Stet's own libraries on trust, and assume that the forecast returns. Those of the worth and the marks also assume that the rewiring, the skipping ahead and the scores that they ask for return.
 
 ## What's only tested
 
 - That the forecast, which uses floating point, is where the crowd really ends up. So it's only tested that a crowd that's called oscillating really keeps moving, that the swing is right, and that every web with jumps settles. model.tests compares these, and the farm's worth, with a plain version that only clicks and follows each farm page by itself, also on webs without jumps that are rewired in mid-run.
 - That a starved farm is worth exactly 0. With trust and jumps the forecast uses a fixed start, so that its rounding is the same with that farm and without it.
 - That the figures with no farm and no trust are as before. unchanged.tests has fingerprints of the old ones, for 200 rewirings and for "One against a dozen".
+- What counts as a change for the marks, where a sweep ends, and that they're only in the workshop. The marks only read the experiments, and the tests find the same scores, ranks and contributions beside them.
 - That skipping ahead in an oscillating web moves the crowd to the forecast's cycle.
 - That the crowd starts evenly spread whatever is trusted, that the chart's history has the right figures, and that no other chapter changes the reader's web or its crowd.
 - That the rest of the code never panics, including the forecast and the views.
-- All that's drawn and said: the list, the receipts, the map, the chart, the table, the worth and the oscillation notice. agreement.tests checks the list, the receipt, the map, the table and the notice against each other, through random steps and every change of verdict.
+- All that's drawn and said: the list, its marks and their words for a screen reader, the receipts, the map, the chart, the table, the worth and the oscillation notice. agreement.tests checks the list, its marks, the receipt, the map, the table and the notice against each other, through random steps and every change of verdict.
 - The dots, with and without reduced motion, scrolling, the way round by keyboard, guessing, the controls for links, the farm and trust, Undo, the rest of the challenges and the small-screen layouts.
 
 Nothing checks that reduced motion turns off the style sheets' transitions, since a page test finishes those before it looks. After changing the styles, try that in a browser.
@@ -116,9 +123,9 @@ Nothing checks that reduced motion turns off the style sheets' transitions, sinc
 
 | Part | Files |
 |-|-|
-| Rules, with no vars or views | rounding, web, crowd, forecast, scores, ranking, experiment, and lemmas in proofs/ |
+| Rules, with no vars or views | rounding, web, crowd, forecast, scores, ranking, experiment, marks, baseline, and lemmas in proofs/ |
 | Other plain logic | saltby, chapters, challenges, swarm, flight, geometry, wording, portraits |
-| State and input | essay, scrolling, wiring |
+| State and input | essay, scrolling, wiring, slider |
 | The prose | opening, traps, farm, workshop, spam, closing, jump_slider |
 | The stage | stage, map, arrows, dots, directory, scoreboard, receipt, timeline, playback |
 
