@@ -63,47 +63,52 @@ The marks:
 
 ## What's proved
 
-These hold for every web, with any farm and any trust, for calls that return. They're about the figures that the views are given, and stop there.
+These rules are proved of the arithmetic, for every web, with any farm and any trust. They all share three gaps:
+
+- **Final figures come from a forecast** of where the crowd will be after 2^40 clicks. That the forecast is right is only tested, so a ranking is proved to be steady, but not to be the one that this crowd would reach.
+- **The page around the arithmetic is only tested.** That includes what each control does, which results the page compares and shows, and all that's drawn, such as the dots.
+- **The proofs assume that each calculation finishes without a panic,** and take Stet's own libraries on trust. Moving the crowd by a click, and working out scores and ranks, are proved never to panic.
 
 **A click**
 
-- A page's links share its readers evenly, jumps take their percentage, and dead ends behave as above. Each link to or from a farm page counts as one. Jumps land alike on every page, the farm's included, or on just the trusted pages if there are any. Each flow is within a millionth of a point of that.
-- A click neither loses nor invents any of the crowd, and nobody follows a link that isn't there. After a rewiring, no current score is explained by a link that has gone.
+- A page's links share its readers evenly, jumps take their percentage, and dead ends behave as above. Each link to or from a farm page counts as one. Jumps land alike on every page, the farm's included, or on just the trusted pages if there are any. Each flow is right to a millionth of a point.
+- A click neither loses nor invents any of the crowd, and nobody follows a link that isn't there. Once a link is cut, no current score lists it.
 - If any page is trusted, no other page's current score lists jumps.
 
-**The farm**
+**The farm and the challenges**
 
-- Removing it moves its crowd to the owner that it had, and nobody else. No other rewiring moves anyone before its click.
+- Removing the farm moves its crowd to the owner that it had. Otherwise, changing the web moves nobody until the next click.
 - With jumps and a trusted page, a farm without links back gets nobody from any click, and has 0 in the final scores. That it's then worth 0 is only tested.
-- The two figures behind its worth are the owner's final points, and its final points after a rewiring that only removes the farm. They're withheld just when either experiment is called oscillating.
-- The first two challenges are never met with a farm or with trust. The fourth is only met with 15% jumps, no trust, a farm of one to seven pages and the Cat Blog first. That it needs Saltby's own links, and that each can be met, is only tested.
+- The two figures behind its worth are the owner's final points with the farm, and if it were removed now. They're withheld just when either web is called oscillating. Taking one from the other is only tested.
+- The first two challenges are never met with a farm or with trust. The fourth is only met with 15% jumps, no trust, a farm of one to seven pages and the Cat Blog first. Their other conditions, and that each can be met, are only tested.
 
 **The scores**
 
 - Every set of scores totals 1000, and rounding never puts a smaller crowd ahead of a larger one.
-- Every page of the web has just one row in the current scores, the final ones and the chart's history, so looking one up can't panic.
-- In the current and the final scores, each page is less than a point from its share of the crowd.
-- Every score equals the sum of its contributions, and none of those is negative. Each source is listed once, and is credited with what it sent, to less than two points.
+- Every page appears just once in the current scores, in the final ones, and at each click of the chart.
+- A page's current score is less than a point from its share of the crowd, and so is its final score from its share in the forecast.
+- Every score equals the sum of its contributions, and none of those is negative. Each source is listed once, and its figure is less than two points from what it really sent.
 
 **The ranks**
 
-- A page has a rank only if one more click would move no share by over a thousandth of a point. Once the shares have settled, all twelve have one, and the list has the largest share first. The farm has no rank, and is always last.
-- A page's rank is one more than the number of pages that are ahead of its tie. It's never ranked behind a smaller share, shares within a thousandth of a point tie, and a lead of over twelve thousandths always counts.
+- A page has a rank only if one more click would move no share by over a thousandth of a point. Once the shares have settled, all twelve have one, and the largest share is listed first. The farm has no rank, and is always last.
+- A page's rank is one more than the number of pages ahead of it, not counting those that it ties with. It's never ranked behind a smaller share. Shares within a thousandth of a point tie, and a lead of over twelve thousandths always counts.
 - A page is marked as tied just when another has its rank.
 
 **The marks**
 
-- Two experiments have marks just when both have settled. Each row then has one, which is the exact difference in its points and in its rank. The farm moves no places, and a new one gains all its points.
-- A farm's loss is given just when it was removed, and is all that it had. Counting that, the gains and losses total exactly 0.
-- There's no "before" until a change or a sweep is noted. After a change, it's the experiment as it stood, skipped ahead to its verdict. A sweep is measured from where it began, however far it goes, unless the web is back there, when the earlier "before" stands. Letting go doesn't alter it. That the controls note just the right changes and sweeps is only tested.
+- There are marks between two results just when both are final rankings. Each row's mark is the exact difference in its points and in its rank. The farm moves no places, and a new one gains all its points.
+- A farm that was removed, and only such a farm, has its loss given apart, which is all that it had. Counting that, the gains and losses total exactly 0.
+- There's no "before" until the first change. After a change, it's what skipping ahead would have shown just before that change.
+- A sweep is measured from where it began, however far it goes. If it's back where it began, the earlier "before" stands. Letting go alters nothing.
+- It's only tested that the page reports each change and sweep at the right moment, and compares the list with that "before".
 
-**The verdict**
+**Settled or oscillating**
 
-- An experiment is called oscillating just when one more click would move a share of its forecast crowd by over a thousandth of a point. It then has no ranks and no final scores, and keeps its pages in their fixed order.
-- The forecast is given the crowd that's on the stage, at the start and at each rewiring. Clicking and skipping ahead never change it, and skipping ahead always reaches its verdict.
-- Each click on the stage is a real one until the shares settle, and they settle just when a click comes within a point of a steady forecast on every page. Skipping ahead to a ranking puts the forecast on the stage.
-
-Moving a crowd by a click, and working out scores and ranks, never panic. The proofs take Stet's own libraries on trust, and assume that the forecast returns. Those of the worth and the marks also assume that the rewiring, the skipping ahead and the scores that they ask for return.
+- The shares are called oscillating just when, in the forecast, one more click would still move a share by over a thousandth of a point. There are then no ranks and no final scores, and the pages stay in their fixed order.
+- A forecast is made at the start, and at each change to the web, and is given the crowd as it is then. Clicking and skipping ahead never change it.
+- Until the shares settle, each click follows the rules above. They settle just when a click brings every page within a point of a forecast that doesn't oscillate, and then they take the forecast's figures.
+- Skipping ahead always ends at the forecast's final ranking, unless the shares are called oscillating.
 
 ## What's only tested
 
@@ -116,6 +121,8 @@ Moving a crowd by a click, and working out scores and ranks, never panic. The pr
 - That the rest of the code never panics, including the forecast and the views.
 - All that's drawn and said: the list, its marks and their words for a screen reader, the receipts, the map, the chart, the table, the worth and the oscillation notice. agreement.tests checks the list, its marks, the receipt, the map, the table and the notice against each other, through random steps and every change of verdict.
 - The dots, with and without reduced motion, scrolling, the way round by keyboard, guessing, the controls for links, the farm and trust, Undo, the rest of the challenges and the small-screen layouts.
+
+REVIEWS.md lists the bugs that these tests are known to miss.
 
 Nothing checks that reduced motion turns off the style sheets' transitions, since a page test finishes those before it looks. After changing the styles, try that in a browser.
 
