@@ -39,3 +39,39 @@ These follow README.md or the browser, but could mislead a reader.
 - **Mending a web that oscillates gives no marks,** though that's one of the essay's main lessons. The caption says why, but the ticket doesn't make this exception.
 - **A page that loses everything can be marked as rising.** Set 0%, and cut Tide Table → Gazette. Eleven pages tie for second at 0, so the Cat Blog shows 0, −10, ▲10. That's the ticket's rule for ties.
 - **On a phone, a scroll that starts on a slider moves it,** as it does any plain slider in Chromium. One swipe took the jumps from 15% to 70% and replaced the marks, and Undo doesn't take that back.
+
+## 2027-01-08, second review, of f6fb85e
+
+The code is the same as in the review above, so its four bugs are still open. I tried the built site in Chromium, where that review didn't look. Again no score, rank, contribution or verdict was wrong. The three new bugs are in the layout and the drawing.
+
+- The first eight chapters: all twelve guesses, the receipts and the prose's figures in "Open a score", each value of both jump sliders, and all 81 moves from one chapter to another.
+- The first two challenges for all 132 single changes to a link, against a separate model, and the fourth for farms of one to eight pages.
+- A web built to settle slowly, at 0% jumps, in which each page links to the next and to all those before it, with a farm of 50. Then 3,000 clicks of an oscillating web, in which the total stayed 1000 and the memory stayed level.
+- Resizing, turning a phone, windows from 320 × 256 to 2560 × 1300, a large font, dark mode, forced colors and six locales.
+- Reloading, Back, serving from a subfolder, double clicks on arrows, drags that miss or are interrupted, two fingers at once, and the focus as the list reorders.
+
+Touch, turning and forced colors were emulated.
+
+### Bugs, worst first
+
+Each begins on a fresh visit.
+
+1. **Resizing the window, or turning a phone, moves the reader to another chapter, and throws away the experiment that they were watching.** In a window of 1440 × 900, go to chapter 7, "The random jump", and set the jumps to 60%. Enlarge the window to 1920 × 1080, and then put it back.
+   - Right: the reader stays in chapter 7, at 60%, since they neither scrolled nor chose another chapter.
+   - Seen: the essay and the stage change to chapter 6, "A closed circle". Back at the first size, chapter 7 has started afresh, at 15%. Turning a phone from 390 × 844 to 844 × 390 and back does the same, from where that slider is at the foot of the screen.
+   - From the top of the workshop, either one lands in "One against a dozen", whose map and list replace the reader's. Their own web is kept.
+   - A shorter window moves the reader on. At 1440 × 700, chapter 7 becomes the workshop. Chapter 3, before it has settled, becomes chapter 4, which gives the answer away and closes the guessing.
+
+2. **In a small window that's wider than it's tall, the stage covers the essay and its controls.** Open the page at 360 × 340 or 412 × 400, as in half of a phone's split screen, or at 427 × 240, which is 1280 × 720 zoomed to 300%.
+   - Right: the essay can be read and its controls used, as they can on a narrower phone that's upright.
+   - Seen: at 360 × 340, about two letters of each line show, and the page can't be scrolled sideways to the rest. The title reads "Ir", "fl", "th", "li". At 412 × 400 the prose has about one word to a line, and over half of the workshop's jump slider and of "Add this link" is under the stage. At 427 × 240 a third of each is.
+
+3. **With light forced colors, as in a high-contrast theme, opening a score all but erases the arrows into that page.** In the workshop, add Gazette → Cat Blog, and let it settle with the Cat Blog's score open.
+   - Right: the arrows into the Cat Blog stand out, as they do in the usual colors.
+   - Seen: Forum → Cat Blog is near white on white, so the link looks as if it's gone. So are the head of the new arrow, and the Cat Blog's line in the chart. The list also has no bars or ticks, though chapter 3 points the reader to them. Its figures can all be read.
+
+### For the owner to decide
+
+- **Dropping a new link on a page's name can do nothing, and nothing says so.** Drag from the Gazette, and let go in the middle of the words "Cat Blog 23". No link is added, though a drag can begin on those words.
+- **Guessing can close before the reader has seen the answer.** Go straight to chapter 5, and skip ahead, so that the Tide Table has all 1000. Chapter 1 then says "You have seen the answer, so guessing is closed", though only the dead end's result was shown.
+- **Chapter 4 says that "An = marks a true tie", but near ties get one too.** In chapter 7 at 98% or 99% jumps, the Forum is "=7" with the Museum and the Tide Table. Their shares are equal, and its share is slightly smaller. That follows README.md's thousandth of a point, which the essay never mentions.
