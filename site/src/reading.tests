@@ -36,6 +36,12 @@ pub fn toggle_link(tab: BrowserTab, from: Site, to: Site) {
   tab.click(css(".picker button"))
 }
 
+// A row's points and its marks.
+pub fn marked(tab: BrowserTab, site: Site) -> Text {
+  figures = tab.texts(css(".score-{site.name} :is(.points, .gain, .move)"))
+  figures.filter(figure => figure != "").join(" ")
+}
+
 // The list's rows, from the top.
 pub fn listed_sites(tab: BrowserTab) -> List<Site> {
   tab.texts(css(".score .name")).map(
@@ -65,4 +71,12 @@ pub fn sweep(tab: BrowserTab, slider: Str, stops: [F64], is_touch: Bool) {
   }
 
   if is_touch { tab.finger_up() } else { tab.pointer_up() }
+}
+
+// Whether all of a part of the essay is in a window of this size, and clear of the stage.
+pub fn shows_whole(tab: BrowserTab, target: Str, width: Int, height: Int) -> Bool {
+  box = tab.bounding_box(target)
+  box.x >= 0.0 and box.x + box.width <= F64(width)
+    and box.y >= 0.0 and box.y + box.height <= F64(height)
+    and not box.overlaps(tab.bounding_box(css(".stage")))
 }

@@ -1,19 +1,13 @@
 // The marks that show who gained by the last change, and who paid.
 import test_tabs { BrowserTab, css, wait }
 import ./geometry
-import ./reading { go_to, jump_slider, paused_at, settle, sweep, toggle_link }
+import ./reading { go_to, jump_slider, marked, paused_at, settle, sweep, toggle_link }
 import ./web { Site }
 
 with test_tabs
 
 const size_slider = "Pages in the farm"
 const caption = "Marks are since the last change."
-
-// A row's points and its marks.
-fn marked(tab: BrowserTab, site: Site) -> Text {
-  figures = tab.texts(css(".score-{site.name} :is(.points, .gain, .move)"))
-  figures.filter(figure => figure != "").join(" ")
-}
 
 fn marked_rows(tab: BrowserTab) -> List<Text> {
   reading.listed_sites(tab).map(site => "{site.title} {marked(tab, site)}")
