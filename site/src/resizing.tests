@@ -1,5 +1,7 @@
 // The reader keeps their place when the window changes size.
-import test_tabs { BrowserTab, css, open_tab, wait }
+import random
+import test_tabs { BoundingBox, BrowserTab, css, open_tab, wait }
+import ./chapters { Chapter }
 import ./reading { go_to, marked, settle, shows_whole, toggle_link }
 
 with test_tabs
@@ -61,5 +63,75 @@ test "turning a phone keeps the top of the workshop in view, and the reader's li
     tab.resize(width, height)
     expect shows_whole(tab, css("#chapter-workshop h2"), width, height)
     expect marked(tab, :cat) == "91 +68 ▲8"
+  }
+}
+
+test "a control that took the stage early keeps it, and stays in view" {
+  tab = reading.paused_at(:farm)
+  tab.scroll_by(css("#chapter-farm h2"), 0.0, 385.0)
+  tab.click("Add this link")
+  for (width, height) in [(1280, 600), (390, 844), (1920, 1080)] {
+    tab.resize(width, height)
+    expect current(tab) == "Rewire it yourself"
+    expect shows_whole(tab, css(".picker button"), width, height)
+  }
+}
+
+const windows: List<(Int, Int)> = [
+  (320, 568), (390, 844), (568, 320), (820, 1180), (844, 390), (1099, 700), (1440, 700),
+  (1440, 900), (2560, 1300),
+]
+
+// The top and the bottom of the part of the window that shows the essay.
+fn essay_area(tab: BrowserTab, height: Int) -> (F64, F64) {
+  stage = tab.bounding_box(css(".stage"))
+  (if stage.x < 1.0 { max(stage.y + stage.height, 0.0) } else { 0.0 }, F64(height))
+}
+
+fn parts(tab: BrowserTab) -> List<BoundingBox> {
+  tab.bounding_boxes(css(".current > :not(.shortcut), .closing > *"))
+}
+
+// That's the chapter's heading if it shows, and otherwise whatever is halfway down.
+fn part_being_read(tab: BrowserTab, height: Int) -> Int {
+  (top, bottom) = essay_area(tab, height)
+  boxes = parts(tab)
+  if boxes[1].y >= top { return 1 }
+
+  middle = (top + bottom) / 2.0
+  List
+      .filled_by(boxes.size, i => i)
+      .min_by(i => max(boxes[i].y - middle, middle - boxes[i].y - boxes[i].height).to_int() else 0)
+    else panic("A chapter has parts.")
+}
+
+test "from anywhere in the essay, any resizing keeps the experiment and what's being read" {
+  set_time_limit(240s)
+  var rng = random.new(each(1..=3))
+  tab = reading.paused_at(:walk)
+  for chapter in Chapter.all[..] + [Chapter.workshop, Chapter.workshop, Chapter.workshop] {
+    trip = rng.sample(windows, 3)
+    (width, height) = trip[0]
+    tab.resize(width, height)
+
+    // Beyond the workshop is the closing, which has no experiment of its own.
+    passage = tab.bounding_box(css("#chapter-{chapter.name}"))
+    length = passage.height + (if chapter == :workshop { 900.0 } else { 0.0 })
+    tab.scroll_by(css("html"), 0.0, passage.y + rng.float() * length - F64(height) / 2.0)
+    if tab.is_visible("One click") { tab.fire_event("One click", "click") }
+
+    (title, shown) = (current(tab), tab.screen())
+    part = part_being_read(tab, height)
+    was_at = parts(tab)[part].y
+    for (new_width, new_height) in trip.reversed() {
+      tab.resize(new_width, new_height)
+      (top, bottom) = essay_area(tab, new_height)
+      box = parts(tab)[part]
+      expect current(tab) == title
+      expect box.y < bottom and box.y + box.height > top
+    }
+
+    // The window is back at its first size.
+    expect tab.screen() == shown and (parts(tab)[part].y - was_at).abs() <= 1.0
   }
 }
