@@ -21,6 +21,7 @@ It's written in Stet, whose pages are experimental, and has only been tried in C
 6. Whenever gains and losses are shown, they total exactly 0, counting a removed farm's.
 7. Each mark is the exact difference between that row's final figure before the last change and the one beside it now.
 8. The marks alter no score, rank or contribution.
+9. Resizing the window never changes the chapter, or throws away anything that the reader has set.
 
 Where the brief is silent:
 
@@ -60,6 +61,10 @@ The marks:
 - One sweep of either slider is one change, and one that ends where it began is none. While a slider is held, the marks are those that letting go would give.
 - Spreading the crowd out and visiting another chapter keep the same "before". The marks always follow the figures beside them. So they take in a spare point that passes between equal shares, and, without jumps, a new outcome that comes of moving the crowd.
 - The farm has no places, and a new one gains all its points. If the change removed it, a line under the list gives its loss, even if that's 0.
+
+The window:
+
+- After resizing or turning, the part that was being read is still in view. That's the chapter's beginning if it showed, and otherwise whatever was halfway down the essay. A control that has the focus and showed stays in view too, if there's room for both.
 
 ## What's proved
 
@@ -120,7 +125,7 @@ These rules are proved of the arithmetic, for every web, with any farm and any t
 - That the crowd starts evenly spread whatever is trusted, that the chart's history has the right figures, and that no other chapter changes the reader's web or its crowd.
 - That the rest of the code never panics, including the forecast and the views.
 - All that's drawn and said: the list, its marks and their words for a screen reader, the receipts, the map, the chart, the table, the worth and the oscillation notice. agreement.tests checks the list, its marks, the receipt, the map, the table and the notice against each other, through random steps and every change of verdict.
-- The dots, with and without reduced motion, scrolling, the way round by keyboard, guessing, the controls for links, the farm and trust, Undo, the rest of the challenges and the small-screen layouts.
+- The dots, with and without reduced motion, scrolling, keeping the reader's place through a resize, the way round by keyboard, guessing, the controls for links, the farm and trust, Undo, the rest of the challenges and the small-screen layouts.
 
 REVIEWS.md lists the bugs that these tests are known to miss.
 
@@ -132,7 +137,7 @@ Nothing checks that reduced motion turns off the style sheets' transitions, sinc
 |-|-|
 | Rules, with no vars or views | rounding, web, crowd, forecast, scores, ranking, experiment, marks, baseline, and lemmas in proofs/ |
 | Other plain logic | saltby, chapters, challenges, swarm, flight, geometry, wording, portraits |
-| State and input | essay, scrolling, wiring, slider |
+| State and input | essay, scrolling, bookmark, wiring, slider |
 | The prose | opening, traps, farm, workshop, spam, closing, jump_slider |
 | The stage | stage, map, arrows, dots, directory, scoreboard, receipt, timeline, playback |
 

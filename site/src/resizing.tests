@@ -92,6 +92,11 @@ fn parts(tab: BrowserTab) -> List<BoundingBox> {
   tab.bounding_boxes(css(".current > :not(.shortcut), .closing > *"))
 }
 
+fn shows(tab: BrowserTab, part: Int, height: Int) -> Bool {
+  ((top, bottom), box) = (essay_area(tab, height), parts(tab)[part])
+  box.y < bottom and box.y + box.height > top
+}
+
 // That's the chapter's heading if it shows, and otherwise whatever is halfway down.
 fn part_being_read(tab: BrowserTab, height: Int) -> Int {
   (top, bottom) = essay_area(tab, height)
@@ -122,13 +127,13 @@ test "from anywhere in the essay, any resizing keeps the experiment and what's b
 
     (title, shown) = (current(tab), tab.screen())
     part = part_being_read(tab, height)
-    was_at = parts(tab)[part].y
+    (was_at, did_show) = (parts(tab)[part].y, shows(tab, part, height))
     for (new_width, new_height) in trip.reversed() {
       tab.resize(new_width, new_height)
-      (top, bottom) = essay_area(tab, new_height)
-      box = parts(tab)[part]
       expect current(tab) == title
-      expect box.y < bottom and box.y + box.height > top
+
+      // In the gap after a chapter, none of it may have been showing.
+      if did_show { expect shows(tab, part, new_height) }
     }
 
     // The window is back at its first size.

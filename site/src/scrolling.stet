@@ -1,21 +1,51 @@
 // Keeps the stage on the chapter that's being read.
+import browser
 import icons { Icon }
 import page
+import ./bookmark { Bookmark }
 import ./chapters { Chapter }
 import ./essay
 
+var place: Bookmark? = none
+
+// Only scrolling changes the chapter. A new size of window moves the text instead, and makes the
+// browser scroll too, so the reader is then taken back to their place.
 task follow_reader {
+  await next_draw()
+  var size = layout_size(), position: F64? = none
   loop {
-    essay.enter(chapter_in_view())
+    if layout_size() != size {
+      if @place is some(marked) { marked.restore() }
+    } else if position != window.scroll_y {
+      essay.enter(chapter_in_view())
+      @place = Bookmark(essay.chapter)
+    }
+
+    (size, position) = (layout_size(), window.scroll_y)
     await Window.wait_for(["scroll", "resize"])
   }
 }
 
+// Using a control moves the reader's attention without scrolling, and may change the chapter.
+task follow_controls {
+  restart on essay.chapter
+
+  await next_draw()
+  loop {
+    @place = Bookmark(essay.chapter)
+    await Window.wait_for(["focusin"])
+  }
+}
+
+// Unlike the window's size, this stays the same while a phone's toolbar slides in or out.
+fn layout_size() -> (Int, Int) {
+  root = document.document_element
+  (root.client_width, root.client_height)
+}
+
 // A chapter takes over when it's halfway up the part of the window that shows the essay.
 fn chapter_in_view() -> Chapter {
-  (_, height) = Window.size()
-  covered = if page.rect(".stage") is some(stage) and stage.x < 1.0 { stage.height } else { 0.0 }
-  line = (covered + F64(height)) / 2.0
+  line = bookmark.reading_line()
   Chapter.all.last_where(
     chapter => page.rect("#chapter-{chapter.name}") is some(box) and box.y < line
   ) else :guess
