@@ -1,8 +1,10 @@
 // Which link a click on the map cuts, where arrows run close together.
+import random
 import test_tabs { BrowserTab, css }
 import ./geometry { Point }
 import ./reading { marked, paused_at, settle, toggle_link }
-import ./web { Site }
+import ./saltby
+import ./web { Site, town }
 
 with test_tabs
 
@@ -65,4 +67,61 @@ test "a long new arrow doesn't take the clicks on a short old one" {
   expect tab.has_text(css(".notice"), "Cut Bait Shop → Coupon Hut.")
   settle(tab)
   expect marked(tab, :coupons).starts_with("116 −4") and marked(tab, :forum) == "60 +11 ▲4"
+}
+
+fn distance(path: [F64], point: Point) -> F64 {
+  List.filled_by(2001, i => along(path, F64(i) / 2000.0).minus(point).length()).min() else 0.0
+}
+
+fn is_drawn(tab: BrowserTab, ends: (Site, Site)) -> Bool {
+  tab.count(css(".from-{ends.0.name}.to-{ends.1.name}")) == 1
+}
+
+test "in any web, a click cuts the link whose line is nearest, unless that's the farm's" {
+  set_time_limit(240s)
+  (seed, is_touch, width, height) = each((1, false, 1440, 900), (2, true, 820, 1180))
+  var rng = random.new(seed)
+  tab = paused_at(:workshop)
+  tab.resize(width, height)
+  owner = town[rng.below(town.size)]
+  tab.type("Farm’s owner", owner.title)
+  tab.type("Pages in the farm", "9")
+  tab.click("The owner links back")
+  lanes: List<(Site, Site)> = [(:farm, owner), (owner, :farm)]
+  var lines = lanes + saltby.plain.links.map(link => (link.from, link.to))
+  while lines.size < 48 {
+    ends = rng.sample(town, 2)
+    if not lines.has((ends[0], ends[1])) {
+      toggle_link(tab, ends[0], ends[1])
+      lines.push((ends[0], ends[1]))
+    }
+  }
+
+  for _ in 0..40 {
+    paths = lines.map(((from, to)) => path_of(tab, from, to))
+    aim = rng.below(if rng.chance(0.3) { lanes.size } else { lines.size })
+    miss = Point { x: rng.float() - 0.5, y: rng.float() - 0.5 }.times(10.0)
+    at = along(paths[aim], 0.15 + 0.7 * rng.float()).plus(miss)
+
+    // A page or its name may lie over the arrow, and takes the click.
+    tab.point_at(css(drawing), at.x, at.y)
+    if tab.count(css(".site:hover")) > 0 { continue }
+
+    // Lines are drawn to a tenth of a unit, so those that are about as near coincide.
+    distances = paths.map(path => distance(path, at))
+    least = distances.min() else 0.0
+    nearest =
+      List.filled_by(lines.size, i => i).filter(i => distances[i] < least + 0.2).map(i => lines[i])
+
+    press_at(tab, at, is_touch)
+    if tab.count(css(".arrow")) == lines.size {
+      expect nearest.any(ends => lanes.has(ends))
+    } else {
+      cut = nearest.filter(ends => not is_drawn(tab, ends))
+      expect cut.size == 1 and not lanes.has(cut[0])
+      lines.retain(ends => ends != cut[0])
+    }
+  }
+
+  expect lines.size < 35
 }
