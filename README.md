@@ -22,6 +22,7 @@ It's written in Stet, whose pages are experimental, and has only been tried in C
 7. Each mark is the exact difference between that row's final figure before the last change and the one beside it now.
 8. The marks alter no score, rank or contribution.
 9. Resizing the window never changes the chapter, or throws away anything that the reader has set.
+10. A click never cuts one link when another's line is nearer.
 
 Where the brief is silent:
 
@@ -32,6 +33,12 @@ Where the brief is silent:
 - Whether a crowd will oscillate is decided by looking 2^40 clicks ahead and trying one more, so a slow web isn't mistaken for a cycling one. A crowd that will settle is moved to its final shares once every page is within a point of them.
 - The two ends of a swing are the least and the most that the list can end up showing. Where pages tie for a spare point, the swing allows for either getting it, so the list may stop a point short of an end.
 - A rewired web keeps its crowd. Without jumps, the outcome can depend on where that crowd was. So the workshop's crowd waits with its web while you're in another chapter. The other chapters start afresh on each visit.
+
+Cutting a link on the map:
+
+- Of the arrows within reach, a click or a tap cuts the one whose line is nearest. That's the one that lights up under a mouse.
+- Where two lines coincide, either may be cut. To be sure of which, use the two menus.
+- The farm's arrows can't be cut, so a click that's nearest to one of those cuts nothing.
 
 The farm:
 
@@ -125,7 +132,7 @@ These rules are proved of the arithmetic, for every web, with any farm and any t
 - That the crowd starts evenly spread whatever is trusted, that the chart's history has the right figures, and that no other chapter changes the reader's web or its crowd.
 - That the rest of the code never panics, including the forecast and the views.
 - All that's drawn and said: the list, its marks and their words for a screen reader, the receipts, the map, the chart, the table, the worth and the oscillation notice. agreement.tests checks the list, its marks, the receipt, the map, the table and the notice against each other, through random steps and every change of verdict.
-- The dots, with and without reduced motion, scrolling, keeping the reader's place through a resize, the way round by keyboard, guessing, the controls for links, the farm and trust, Undo, the rest of the challenges and the small-screen layouts.
+- The dots, with and without reduced motion, scrolling, keeping the reader's place through a resize, the way round by keyboard, guessing, which arrow a click cuts, the controls for links, the farm and trust, Undo, the rest of the challenges and the small-screen layouts.
 
 REVIEWS.md lists the bugs that these tests are known to miss.
 

@@ -16,8 +16,9 @@ marker { fill: var(--mist); }
 .added .line { stroke: var(--calm); stroke-opacity: 0.9; }
 
 /* A wide, unseen stroke makes an arrow easy to hit. */
-.cutter { fill: none; stroke: transparent; stroke-width: 18; cursor: pointer; }
-.arrow:has(.cutter:hover) .line { stroke: var(--alarm); stroke-opacity: 1; stroke-dasharray: 7 5; }
+.cutter { fill: none; stroke: transparent; stroke-width: 18; stroke-linecap: round; }
+.ready { cursor: pointer; }
+.arrow:has(~ .cutters:hover) .aimed-at { stroke: var(--alarm); stroke-opacity: 1; stroke-dasharray: 7 5; }
 
 .severed { fill: none; stroke: var(--alarm); stroke-width: 1.3; stroke-linecap: round; }
 

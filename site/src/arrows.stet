@@ -5,6 +5,18 @@ import ./saltby
 import ./web { Link, Site, TownSite }
 import ./wiring
 
+live aimed_at = if wiring.is_allowed and wiring.pointer_at is some(point) {
+  nearest_link(point, essay.run.web.links, @lanes)
+} else {
+  none
+}
+
+live lanes: List<Curve> = match essay.farm_layout {
+  :field(owner) if essay.run.web.has_link(owner, :farm) => [lane_there(owner), lane_back(owner)]
+  :field(owner) => [lane_there(owner)]
+  :fan => []
+}
+
 pub view Arrows() {
   <Arrowhead id="arrowhead"/>
   <Arrowhead id="lit-arrowhead"/>
@@ -15,6 +27,7 @@ pub view Arrows() {
   if essay.farm_layout is :field(owner) { <Lanes owner={owner}/> }
   for link in essay.run.web.links key name(link) { <Arrow link={link}/> }
   if essay.farm_layout == :fan and essay.run.web.has_farm() { <Fan/> }
+  if wiring.is_allowed { <Cutters/> }
 }
 
 fn name(link: Link) -> Text { "{link.from.name} {link.to.name}" }
@@ -29,6 +42,21 @@ fn course(link: Link) -> Curve {
 fn fan_course(number: Int) -> Curve {
   bowed(geometry.fan_page(number), center(:coupons)).trimmed(8.0, edge_of(:coupons))
 }
+
+fn lane_there(owner: TownSite) -> Curve {
+  geometry.lane_to(owner).trimmed(4.0, edge_of(owner) + 9.0)
+}
+
+fn lane_back(owner: TownSite) -> Curve { geometry.lane_from(owner).trimmed(edge_of(owner), 12.0) }
+
+// The farm's lanes can't be cut, so there's none if one of those is nearer.
+fn nearest_link(point: Point, links: [Link], lanes: [Curve]) -> Link? {
+  link = try links.min_by(other => course(other).distance_to(point))
+  distance = course(link).distance_to(point)
+  if lanes.any(lane => lane.distance_to(point) < distance) { none } else { link }
+}
+
+fn describe(from: Site, to: Site) -> Text { "{from.title} links to {to.title}" }
 
 // Where one of Saltby's own links used to be.
 view Severed(link: Link) {
@@ -65,17 +93,29 @@ view Arrow(link: Link) {
     tag_at={@curve.at(0.45)}
     is_added={wiring.is_allowed and not saltby.plain.links.has(link)}
   >
-    <path class="line" d={@curve.path()} stroke-width={thickness(link.from, link.to)}/>
-    if wiring.is_allowed {
-      // The workshop's link picker does this for a keyboard.
+    <path
+      class="line"
+      class.aimed-at={@aimed_at == link}
+      d={@curve.path()}
+      stroke-width={thickness(link.from, link.to)}
+    />
+  </Flow>
+}
+
+// These only say whether any arrow is within reach. They overlap, so the one that hears a click
+// needn't be the nearest. The workshop's link picker does their job for a keyboard.
+view Cutters() {
+  <g class="cutters" class.ready={@aimed_at is not none}>
+    if @aimed_at is some(link) { <title>{describe(link.from, link.to)}</title> }
+    for link in essay.run.web.links key name(link) {
       <path
         class="cutter"
         role="presentation"
-        d={@curve.path()}
-        on.click={essay.toggle_link(link)}
+        d={course(link).path()}
+        on.click={if @aimed_at is some(nearest) { wiring.cut(nearest, event) }}
       />
     }
-  </Flow>
+  </g>
 }
 
 view Fan() {
@@ -88,8 +128,8 @@ view Fan() {
 
 // The reader's farm's links. They can't be cut, and lie under those that can.
 view Lanes(owner: TownSite) {
-  live there = geometry.lane_to(owner).trimmed(4.0, edge_of(owner) + 9.0)
-  live back = geometry.lane_from(owner).trimmed(edge_of(owner), 12.0)
+  live there = lane_there(owner)
+  live back = lane_back(owner)
 
   // Both tags go by the field, where no page's name can be in their way.
   live by_field = min(45.0 / @there.end.minus(@there.start).length(), 0.5)
@@ -117,7 +157,7 @@ view Flow(from: Site, to: Site, tag_at: Point, is_added: Bool = false, children:
   live is_lit = essay.marked == to
 
   <g class="arrow from-{from.name} to-{to.name}" class.lit={@is_lit} class.added={is_added}>
-    <title>"{from.title} links to {to.title}"</title>
+    <title>{describe(from, to)}</title>
     children()
     if @is_lit and essay.chapter.has_crowd {
       <g transform="translate({tag_at.written()})">

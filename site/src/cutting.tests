@@ -61,6 +61,22 @@ test "of two arrows that run side by side, either can be cut" {
   expect marked(tab, :coupons).starts_with("123 ")
 }
 
+test "the arrow that a click would cut is the one that lights up, and is named" {
+  tab = with_link(:tides, :coupons)
+  for (to, t) in [(Site.gazette, 0.5), (Site.coupons, 0.15)] {
+    at = along(path_of(tab, :tides, to), t)
+    tab.point_at(css(drawing), at.x, at.y)
+    expect is_lit(tab, (:tides, to)) and tab.count(css(".line.aimed-at")) == 1
+    expect tab.name_of(css(".cutters")) == "Tide Table links to {to.title}"
+  }
+}
+
+test "a click that's out of every arrow's reach cuts nothing" {
+  tab = paused_at(:workshop)
+  press_at(tab, along(path_of(tab, :cat, :coupons), 0.5).plus(Point { x: 0.0, y: 12.0 }), false)
+  expect tab.is_disabled("Undo")
+}
+
 test "a long new arrow doesn't take the clicks on a short old one" {
   tab = with_link(:bait, :forum)
   press_at(tab, along(path_of(tab, :bait, :coupons), 0.25), false)
@@ -75,6 +91,10 @@ fn distance(path: [F64], point: Point) -> F64 {
 
 fn is_drawn(tab: BrowserTab, ends: (Site, Site)) -> Bool {
   tab.count(css(".from-{ends.0.name}.to-{ends.1.name}")) == 1
+}
+
+fn is_lit(tab: BrowserTab, ends: (Site, Site)) -> Bool {
+  tab.count(css(".from-{ends.0.name}.to-{ends.1.name}:has(~ .cutters:hover) .aimed-at")) == 1
 }
 
 test "in any web, a click cuts the link whose line is nearest, unless that's the farm's" {
@@ -113,12 +133,14 @@ test "in any web, a click cuts the link whose line is nearest, unless that's the
     nearest =
       List.filled_by(lines.size, i => i).filter(i => distances[i] < least + 0.2).map(i => lines[i])
 
+    lit = nearest.filter(ends => is_lit(tab, ends))
     press_at(tab, at, is_touch)
     if tab.count(css(".arrow")) == lines.size {
-      expect nearest.any(ends => lanes.has(ends))
+      expect nearest.any(ends => lanes.has(ends)) and tab.count(css(".line.aimed-at")) == 0
     } else {
       cut = nearest.filter(ends => not is_drawn(tab, ends))
       expect cut.size == 1 and not lanes.has(cut[0])
+      if not is_touch { expect lit == cut }
       lines.retain(ends => ends != cut[0])
     }
   }

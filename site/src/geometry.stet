@@ -146,6 +146,22 @@ pub fn Curve.trimmed(self, at_start: F64, at_end: F64) -> Curve {
 
 pub fn Curve.at(self, t: F64) -> Point { @blend(t, t) }
 
+// The map's curves bend gently, so going along one brings you nearer to a point beside it, and then
+// only further away. That lets each round drop a third of the curve.
+pub fn Curve.distance_to(self, point: Point) -> F64 {
+  var low = 0.0, high = 1.0
+  for _ in 0..24 {
+    third = (high - low) / 3.0
+    if @at(low + third).minus(point).length() < @at(high - third).minus(point).length() {
+      high -= third
+    } else {
+      low += third
+    }
+  }
+
+  @at(low).minus(point).length()
+}
+
 // The control point of the part of the curve that runs from s to t.
 fn Curve.blend(self, s: F64, t: F64) -> Point {
   (first, last) = ((1.0 - s) * (1.0 - t), s * t)
