@@ -1,6 +1,11 @@
 // Where a sweep of either slider ends.
+import random
 import test_tabs { BrowserTab, css }
+import ./experiment { Experiment }
 import ./reading { jump_slider, marked, paused_at, settle, toggle_link }
+import ./saltby
+import ./web { Farm, Web }
+import ./wording
 
 with test_tabs
 
@@ -65,4 +70,97 @@ test "a tap of Shift doesn't split a drag" {
   point_along(tab, size_slider, 0.24)
   tab.pointer_up()
   expect_one_sweep_to_twelve(tab)
+}
+
+test "nor does a key that's still held on the other slider" {
+  tab = with_cat_as_owner()
+  tab.focus(css(jump_slider))
+  tab.key_down("right")
+  tab.key_down("left")
+  point_along(tab, size_slider, 0.6)
+  tab.pointer_down()
+  for key in ["right", "left"] { tab.key_up(key) }
+
+  point_along(tab, size_slider, 0.24)
+  tab.pointer_up()
+  expect_one_sweep_to_twelve(tab)
+}
+
+const pointer = "the pointer"
+const moving: List<Text> = ["left", "right", "up", "down", "home", "end", "pageup", "pagedown"]
+const idle: List<Text> = ["shift", "a", "escape", "enter"]
+
+// What the reader is holding down, and the values at which their sweeps have ended.
+data Hand { slider: Text, held: List<Text> = [], stops: List<Text> }
+
+fn Hand.press(edit self, tab: BrowserTab, what: Str) {
+  if what == pointer { tab.pointer_down() } else { tab.key_down(what) }
+  @held.push(what)
+}
+
+fn Hand.release(edit self, tab: BrowserTab, what: Str) {
+  if what == pointer { tab.pointer_up() } else { tab.key_up(what) }
+  @held.retain(other => other != what)
+  value = tab.value(@slider)
+  if @held.all(other => idle.has(other)) and @stops.last() != value { @stops.push(value) }
+}
+
+fn Hand.release_all(edit self, tab: BrowserTab) {
+  for what in copy @held { @release(tab, what) }
+}
+
+fn Hand.fidget(edit self, tab: BrowserTab, edit rng: random.Rng) {
+  match rng.below(12) {
+    0 => {
+      // The slider never hears of the keys that are let go while it hasn't got the focus.
+      tab.focus("Link from")
+      @release_all(tab)
+      tab.focus(@slider)
+    }
+    1..=2 => point_along(tab, @slider, rng.float())
+    3..=6 if rng.choice(@held) is some(what) => @release(tab, what)
+    else => {
+      what = rng.choice(rng.choice([[pointer], moving, moving, idle]) else []) else pointer
+      if not @held.has(what) { @press(tab, what) } else if what != pointer { tab.key_repeat(what) }
+    }
+  }
+}
+
+// With jumps, this doesn't depend on where the crowd was.
+fn cat_settles_at(slider: Str, value: Str) -> Int {
+  number = value.to_int() else panic("A slider's value is a number.")
+  set = if slider == size_slider {
+    Web { ..saltby.with_jumps, farm: Farm { size: number, owner: :cat } }
+  } else {
+    Web { ..saltby.plain, jump_percent: number }
+  }
+
+  Experiment(set).skipped_ahead().scores().of(:cat).points
+}
+
+test "whatever goes up or down, a sweep lasts just while something that moves the slider is held" {
+  set_time_limit(240s)
+  slider = each(size_slider, css(jump_slider))
+  var rng = random.new(each(1, 2))
+  tab = with_cat_as_owner()
+  var hand = Hand { slider, stops: [tab.value(slider)] }
+  for _ in 0..8 {
+    tab.focus(slider)
+    point_along(tab, slider, rng.float())
+    for _ in 0..14 { hand.fidget(tab, edit rng) }
+
+    hand.release_all(tab)
+    settle(tab)
+    [.., before, now] = hand.stops else continue
+    gain = cat_settles_at(slider, now) - cat_settles_at(slider, before)
+    expect tab.texts(css(".score-cat .gain")) == [wording.gain_sign(gain)]
+  }
+
+  expect hand.stops.size > 8
+  if slider != size_slider { return }
+
+  for stop in hand.stops.reversed()[1..] {
+    tab.click("Undo")
+    expect tab.value(slider) == stop
+  }
 }
