@@ -23,6 +23,7 @@ It's written in Stet, whose pages are experimental, and has only been tried in C
 8. The marks alter no score, rank or contribution.
 9. Resizing the window never changes the chapter, or throws away anything that the reader has set.
 10. A click never cuts one link when another's line is nearer.
+11. One sweep of a slider is one change for the marks, and at most one step for Undo, whatever keys go up or down during it.
 
 Where the brief is silent:
 
@@ -57,7 +58,8 @@ Trust:
 Undo and the challenges:
 
 - Undo takes back the last change to the links, the farm or the trust. It leaves the chance of a jump alone, and the crowd where it is. Restoring Saltby clears the farm and the trust too, and can be undone.
-- One sweep of the farm's slider is one step for Undo, unless it ends where it began. A sweep lasts while the pointer or a key is held down, so separate presses of a key are separate sweeps, and a touch that's interrupted ends one.
+- One sweep of the farm's slider is one step for Undo, unless it ends where it began.
+- A sweep of either slider lasts until the pointer and every key that moves the slider are let go, so separate presses are separate sweeps. Other keys neither end one nor keep it going. An interrupted touch ends one, and so does losing the focus, by Tab too.
 - The first two challenges count only with no farm and no trust. The fourth needs 15% jumps, Saltby's own links, no trust and a farm of at most seven pages.
 
 The marks:
