@@ -7,6 +7,13 @@ pub const jump_slider = "#chapter-workshop .tools input"
 
 pub fn go_to(tab: BrowserTab, chapter: Chapter) { tab.click("{chapter.number()}. {chapter.title}") }
 
+pub fn opened_at(width: Int, height: Int) -> BrowserTab {
+  tab = open_tab("/")
+  tab.set_frame_rate(4)
+  tab.resize(width, height)
+  tab
+}
+
 // The page with the crowd paused, so that it only moves when the test says so.
 pub fn paused_at(chapter: Chapter) -> BrowserTab {
   tab = open_tab("/")

@@ -1,17 +1,10 @@
 // The reader keeps their place when the window changes size.
 import random
-import test_tabs { BoundingBox, BrowserTab, css, open_tab, wait }
+import test_tabs { BoundingBox, BrowserTab, css, wait }
 import ./chapters { Chapter }
-import ./reading { go_to, marked, settle, shows_whole, toggle_link }
+import ./reading { go_to, marked, opened_at, settle, shows_whole, toggle_link }
 
 with test_tabs
-
-fn opened_at(width: Int, height: Int) -> BrowserTab {
-  tab = open_tab("/")
-  tab.set_frame_rate(4)
-  tab.resize(width, height)
-  tab
-}
 
 fn current(tab: BrowserTab) -> Text { tab.attribute(css(".current"), "aria-label") else "" }
 
