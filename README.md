@@ -74,6 +74,8 @@ The marks:
 The window:
 
 - After resizing or turning, the part that was being read is still in view. That's the chapter's beginning if it showed, and otherwise whatever was halfway down the essay. A control that has the focus and showed stays in view too, if there's room for both.
+- The page fits any window that's at least 320 pixels wide and 240 tall, at the usual size of text. The essay, its controls, the map and the list then need no scrolling sideways. Only the closing table does, within its own box.
+- A window that's under 280 tall, or under both 568 wide and 480 tall, is too small to share. There the essay and the stage take turns, by the buttons Essay, Map and List along the top. The experiment runs on behind the essay, and the essay keeps its place behind the stage.
 
 ## What's proved
 
@@ -148,7 +150,7 @@ Nothing checks that reduced motion turns off the style sheets' transitions, sinc
 | Other plain logic | saltby, chapters, challenges, swarm, flight, geometry, wording, portraits |
 | State and input | essay, scrolling, bookmark, wiring, slider |
 | The prose | opening, traps, farm, workshop, spam, closing, jump_slider |
-| The stage | stage, map, arrows, dots, directory, scoreboard, receipt, timeline, playback |
+| The stage | stage, turns, map, arrows, dots, directory, scoreboard, receipt, timeline, playback |
 
 It uses Stet's look, icons, tabs, tooltips, data_table and undo. It leaves these:
 
@@ -156,4 +158,5 @@ It uses Stet's look, icons, tabs, tooltips, data_table and undo. It leaves these
 - **tree_view, for the receipts.** They're one level of figures to read, with nothing in them to select.
 - **toasts.** Quick edits would stack them over the stage, so one line beside Undo reports the last change to a link, and the farm and trust have a line each.
 - **combobox's MultiSelect, for trust.** It picks by typing. Twelve checkboxes show every choice at once, and don't bring a phone's keyboard up over the stage.
+- **tabs, for the smallest windows' bar.** Tabs share one panel, and those buttons choose between the essay and the stage, which is a panel in no other window. The stage's own Map and List are tabs.
 - **zoomable and panes.** The whole map always fits, and dragging on it draws links.

@@ -7,7 +7,7 @@
 
 .story { padding: 0 clamp(1.25rem, 2.6vw, 3.5rem) 20svh; }
 
-@media (width < 1100px) and (orientation: portrait) {
+@media (width < 1100px) and (orientation: portrait), (width < 35.5rem), (height < 17.5rem) {
   .spread { display: flex; flex-direction: column; align-items: stretch; }
   .story { max-width: 40rem; margin-inline: auto; }
 }

@@ -4,11 +4,13 @@ import ./farm
 import ./opening
 import ./stage { Stage }
 import ./traps
+import ./turns { Turns }
 import ./wiring
 import ./workshop { Workshop }
 
 view Page() {
-  <main on.keydown.escape={wiring.cancel()}>
+  <main class.stage-up={turns.is_stage_up} on.keydown.escape={wiring.cancel()}>
+    <Turns/>
     <div class="spread">
       <article class="story">
         <opening.Guess/>

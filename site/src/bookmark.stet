@@ -2,6 +2,7 @@
 import browser
 import page
 import ./chapters { Chapter }
+import ./turns
 
 // However far off a control is, this many pixels on either side of the place stay in view.
 const context = 24.0
@@ -31,8 +32,9 @@ fn span_of(element: Element) -> Span {
 // The part of the window that shows the essay.
 fn in_view() -> Span {
   (_, height) = Window.size()
-  covered = match page.rect(".stage") {
-    some(stage) if stage.x < 1.0 => max(stage.y + stage.height, 0.0)
+  covered = match (turns.bar(), page.rect(".stage")) {
+    (some(bar), _) => bar.height
+    (none, some(stage)) if stage.x < 1.0 => max(stage.y + stage.height, 0.0)
     else => 0.0
   }
 
@@ -69,7 +71,7 @@ pub fn Bookmark.new(chapter: Chapter) -> Bookmark {
 fn part_nearest(chapter: Chapter, y: F64) -> Element {
   closing = if chapter == :workshop { ", .closing > *" } else { "" }
   document.query_selector_all("#chapter-{chapter.name} > :not(.shortcut){closing}")
-    .min_by(part => (span_of(part).nearest_to(y) - y).abs())
+      .min_by(part => (span_of(part).nearest_to(y) - y).abs())
     else panic("Every chapter has some text.")
 }
 

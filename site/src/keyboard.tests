@@ -34,9 +34,9 @@ test "a guess can be made with only a keyboard" {
   expect tab.has_text(css(".guess"), "Your guess is the Bait Shop.")
 }
 
-test "the keys lead from every chapter to its own map and back, on a wide screen and a tall one" {
+test "the keys lead from every chapter to its own map and back, on a wide screen, a tall one and a tiny one" {
   set_time_limit(240s)
-  (width, height) = each((1280, 800), (700, 900))
+  (width, height) = each((1280, 800), (700, 900), (427, 240))
   tab = open_tab("/")
   tab.set_frame_rate(4)
   tab.resize(width, height)

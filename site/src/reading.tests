@@ -1,5 +1,5 @@
 // Steps and readings that the page tests share.
-import test_tabs { BrowserTab, css, open_tab }
+import test_tabs { BoundingBox, BrowserTab, css, open_tab }
 import ./chapters { Chapter }
 import ./web { Site }
 
@@ -80,10 +80,17 @@ pub fn sweep(tab: BrowserTab, slider: Str, stops: [F64], is_touch: Bool) {
   if is_touch { tab.finger_up() } else { tab.pointer_up() }
 }
 
+// What lies over the essay, or beside it. In the smallest windows that's just a bar of buttons.
+pub fn cover(tab: BrowserTab) -> BoundingBox {
+  tab.bounding_box(css(if tab.is_visible(css(".stage")) { ".stage" } else { ".turns" }))
+}
+
 // Whether all of a part of the essay is in a window of this size, and clear of the stage.
 pub fn shows_whole(tab: BrowserTab, target: Str, width: Int, height: Int) -> Bool {
   box = tab.bounding_box(target)
-  box.x >= 0.0 and box.x + box.width <= F64(width)
-    and box.y >= 0.0 and box.y + box.height <= F64(height)
-    and not box.overlaps(tab.bounding_box(css(".stage")))
+  box.x >= 0.0
+    and box.x + box.width <= F64(width)
+    and box.y >= 0.0
+    and box.y + box.height <= F64(height)
+    and not box.overlaps(cover(tab))
 }

@@ -71,14 +71,14 @@ test "a control that took the stage early keeps it, and stays in view" {
 }
 
 const windows: List<(Int, Int)> = [
-  (320, 568), (390, 844), (568, 320), (820, 1180), (844, 390), (1099, 700), (1440, 700),
-  (1440, 900), (2560, 1300),
+  (320, 240), (320, 568), (360, 340), (390, 844), (568, 320), (820, 1180), (844, 390), (1099, 700),
+  (1440, 700), (1440, 900), (2560, 1300),
 ]
 
 // The top and the bottom of the part of the window that shows the essay.
 fn essay_area(tab: BrowserTab, height: Int) -> (F64, F64) {
-  stage = tab.bounding_box(css(".stage"))
-  (if stage.x < 1.0 { max(stage.y + stage.height, 0.0) } else { 0.0 }, F64(height))
+  cover = reading.cover(tab)
+  (if cover.x < 1.0 { max(cover.y + cover.height, 0.0) } else { 0.0 }, F64(height))
 }
 
 fn parts(tab: BrowserTab) -> List<BoundingBox> {

@@ -5,6 +5,7 @@ import ./marks { Mark }
 import ./portraits
 import ./receipt { Receipt }
 import ./scores { Score }
+import ./turns
 import ./wording
 
 pub view Scoreboard() {
@@ -13,7 +14,7 @@ pub view Scoreboard() {
 
   task reveal_open_score {
     run while essay.pane == :list
-    restart on essay.opened
+    restart on essay.opened, turns.is_stage_up
 
     await next_draw()
     if essay.opened is some(site) { Window.scroll_into_view("row-{site.name}") }

@@ -42,7 +42,7 @@ nav button {
 nav button:hover { background: var(--night-line); }
 nav button[aria-current="true"] { background: var(--lantern); color: var(--night); font-weight: 700; }
 
-@media (width < 1100px) and (orientation: portrait) {
+@media (width < 1100px) and (orientation: portrait), (width < 35.5rem), (height < 17.5rem) {
   .passage {
     justify-content: start;
     gap: 0.75rem;

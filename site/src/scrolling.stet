@@ -5,6 +5,7 @@ import page
 import ./bookmark { Bookmark }
 import ./chapters { Chapter }
 import ./essay
+import ./turns
 
 var place: Bookmark? = none
 
@@ -38,9 +39,9 @@ task follow_controls {
 }
 
 // Unlike the window's size, this stays the same while a phone's toolbar slides in or out.
-fn layout_size() -> (Int, Int) {
+fn layout_size() -> (F64, Int) {
   root = document.document_element
-  (root.client_width, root.client_height)
+  (root.get_bounding_client_rect().width, root.client_height)
 }
 
 // A chapter takes over when it's halfway up the part of the window that shows the essay.
@@ -52,12 +53,14 @@ fn chapter_in_view() -> Chapter {
 }
 
 fn go_to(chapter: Chapter) {
+  turns.lower_stage()
   Window.focus("chapter-{chapter.name}")
   scroll_to(chapter)
 }
 
 // Tab would only get there by scrolling through all the later chapters.
 fn skip_to_stage(chapter: Chapter) {
+  turns.raise_stage()
   Window.focus("back-to-essay")
   scroll_to(chapter)
 }

@@ -51,7 +51,7 @@
 .switcher { display: none; }
 
 /* Without room for both the map and the list, tabs choose between them. */
-@media (width < 1100px) {
+@media (width < 1100px), (height < 24rem) {
   .stage {
     grid-template:
       "caption caption" 3.3rem
@@ -70,6 +70,19 @@
   .history, .contents, .showing-map .panel, .showing-list .scene { display: none; }
 }
 
-@media (width < 1100px) and (orientation: portrait) {
+@media (width < 1100px) and (orientation: portrait), (width < 35.5rem), (height < 17.5rem) {
   .stage { z-index: 1; order: -1; height: var(--stacked-stage); }
+}
+
+/* The stage has the window to itself, and scrolls if the map would otherwise be too small to use. */
+@media (width < 35.5rem) and (height < 30rem), (height < 17.5rem) {
+  .stage {
+    position: fixed;
+    inset: var(--turns-bar) 0 0;
+    grid-template: "caption" 3.3rem "scene" minmax(11.5rem, 1fr) "controls" 2.5rem / minmax(0, 1fr);
+    height: auto;
+    overflow-y: auto;
+  }
+
+  .stage:not(.up), .switcher { display: none; }
 }

@@ -7,9 +7,14 @@ import ./playback { Playback, StatusLine }
 import ./scoreboard { Scoreboard }
 import ./scrolling { BackToEssay, Contents }
 import ./timeline { Timeline }
+import ./turns
 
 pub view Stage() {
-  <section class="stage dark showing-{essay.pane.name}" aria-label="The web of Saltby">
+  <section
+    class="stage dark showing-{essay.pane.name}"
+    class.up={turns.is_stage_up}
+    aria-label="The web of Saltby"
+  >
     <BackToEssay/>
     <div class="caption">
       if essay.chapter.has_crowd { <StatusLine/> } else { <Legend/> }

@@ -6,9 +6,10 @@ import ./reading { jump_slider, opened_at, shows_whole, sweep }
 
 with test_tabs
 
-fn scroll_to_foot(tab: BrowserTab, target: Str, height: Int) {
-  box = tab.bounding_box(target)
-  tab.scroll_by(css("html"), 0.0, box.y + box.height + 8.0 - F64(height))
+fn scroll_to_top(tab: BrowserTab, target: Str) {
+  cover = reading.cover(tab)
+  top = if cover.x < 1.0 { cover.height } else { 0.0 }
+  tab.scroll_by(css("html"), 0.0, tab.bounding_box(target).y - top - 8.0)
 }
 
 test "in a small, wide window, the essay can be read, and the workshop used" {
@@ -23,7 +24,7 @@ test "in a small, wide window, the essay can be read, and the workshop used" {
     expect not tab.overflows_horizontally(css("html, .story, .current h2"))
   }
 
-  scroll_to_foot(tab, css(jump_slider), height)
+  scroll_to_top(tab, css(jump_slider))
   expect shows_whole(tab, css(jump_slider), width, height)
   for stops in [[0.15, 0.5], [0.5, 0.15]] {
     sweep(tab, css(jump_slider), stops, true)
@@ -31,7 +32,7 @@ test "in a small, wide window, the essay can be read, and the workshop used" {
   }
 
   tab.type("Link from", "Gazette")
-  scroll_to_foot(tab, "Add this link", height)
+  scroll_to_top(tab, "Add this link")
   expect shows_whole(tab, "Add this link", width, height)
   tab.tap("Add this link")
   tab.tap("List")
@@ -46,15 +47,16 @@ const widths: List<Int> = [320, 480, 567, 568, 1099, 1100, 2560]
 const heights: List<Int> = [240, 279, 280, 383, 384, 479, 480, 1300]
 
 fn turn_to(tab: BrowserTab, pane: Str) {
-  if tab.is_visible(pane) { tab.click(pane) }
+  button = css("button", text: pane)
+  if tab.is_visible(button) { tab.click(button) }
 }
 
 fn expect_room(tab: BrowserTab, width: Int, height: Int) {
   tab.resize(width, height)
   expect tab.bounding_boxes(css(".passage")).all(passage => passage.width >= 200.0)
   expect not tab.overflows_horizontally(css("html, .story, h1, .passage h2, .aside, .lessons"))
-  for control in [css(".picker button"), css(jump_slider), "Trust the Tide Table"] {
-    tab.focus(control)
+  for control in [css(".picker"), css(jump_slider), "Trust the Tide Table"] {
+    scroll_to_top(tab, control)
     expect shows_whole(tab, control, width, height)
   }
 
@@ -68,7 +70,8 @@ fn expect_room(tab: BrowserTab, width: Int, height: Int) {
   turn_to(tab, "List")
   tab.hover(css(".score-gazette .points"))
   expect not tab.overflows_horizontally(css("html, .stage, .panel, .controls"))
-  turn_to(tab, "Essay")
+  for pane in ["Map", "Essay"] { turn_to(tab, pane) }
+
   expect tab.texts(css(".current h2")) == ["Rewire it yourself"]
 }
 
@@ -81,5 +84,37 @@ test "any window from 320 by 240 has room for lines of the essay, its controls, 
 
   for _ in 0..2 {
     expect_room(tab, rng.between(320, 900), rng.between(240, 700))
+  }
+}
+
+test "the essay waits where it was while the stage has its turn" {
+  set_time_limit(120s)
+  tab = opened_at(360, 340)
+  tab.click("Map")
+  tab.click("Ferry on the map")
+  tab.click("Essay")
+  expect tab.has_text(css(".guess"), "Your guess is the Ferry.")
+
+  tab.click("Next: A closed circle")
+  tab.scroll_by(css("html"), 0.0, 120.0)
+  was = tab.bounding_box(css(".current .aside"))
+  tab.click("List")
+  tab.click("Skip ahead")
+  tab.scroll_by(css(".outcome"), 0.0, 2000.0)
+  tab.press("end")
+  for (width, height) in [(340, 360), (360, 340)] { tab.resize(width, height) }
+
+  expect tab.is_visible("Ranking withheld") and tab.is_visible("The shares keep oscillating")
+  tab.click("Essay")
+  expect tab.bounding_box(css(".current .aside")) == was
+}
+
+test "a window that has had room for both goes back to the essay when it's small again" {
+  tab = opened_at(360, 340)
+  tab.click("Map")
+  expect not tab.is_visible(css("h1"))
+  for (width, height) in [(360, 740), (360, 340)] {
+    tab.resize(width, height)
+    expect shows_whole(tab, css("h1"), width, height)
   }
 }

@@ -5,7 +5,7 @@
 .notice { min-height: 2.9em; color: var(--muted-foreground); font-size: 0.82rem; }
 
 /* Side by side in so narrow an essay, the menus would cut the pages' names short. */
-@media (width < 640px) and (orientation: landscape) {
+@media (35.5rem <= width < 640px) and (height >= 17.5rem) and (orientation: landscape) {
   .picker { grid-template-columns: 1fr auto; }
 }
 
