@@ -76,6 +76,36 @@ await withTab(process.env.SITE, async (address, send) => {
     process.exitCode = 1
   }
 
+  // Whatever is drawn without words has to be plain, or else about as plain as in the usual colors.
+  async function expectDrawingsShow(scene) {
+    const kinds = await inPage(() => {
+      const kindOf = element =>
+        [element.localName, ...element.classList].filter(name => !name.match(/^(from|to|site|course)-/)).join(".")
+      const kinds = new Set()
+      for (const element of document.querySelectorAll("[data-kind]")) delete element.dataset.kind
+      for (const element of document.querySelectorAll("svg :is(path, circle, rect, text), canvas, span:empty")) {
+        const { top, bottom, width } = element.getBoundingClientRect()
+        const kind = `${kindOf(element.parentElement)} > ${kindOf(element)}`
+        if (width === 0 || top < 0 || bottom > innerHeight || kinds.has(kind)) continue
+        kinds.add(kind)
+        element.dataset.kind = kind
+      }
+      return [...kinds]
+    })
+
+    if (kinds.length === 0) throw new Error(`Nothing is drawn in ${scene}.`)
+    const usual = new Map()
+    await setColors("light", "none")
+    for (const kind of kinds) usual.set(kind, await contrast(`[data-kind="${kind}"]`))
+    for (const scheme of ["light", "dark"]) {
+      await setColors(scheme, "active")
+      for (const kind of kinds) {
+        const found = await contrast(`[data-kind="${kind}"]`)
+        expectAtLeast(Math.min(plain, 0.9 * usual.get(kind)), found, `In ${scene}, in ${scheme} colors, ${kind}`)
+      }
+    }
+  }
+
   await send("Emulation.setDeviceMetricsOverride", { width: 1440, height: 900, deviceScaleFactor: 2, mobile: false })
   await setColors("light", "none")
   await send("Page.navigate", { url: address })
@@ -100,4 +130,16 @@ await withTab(process.env.SITE, async (address, send) => {
       expectAtLeast(plain, await contrast(part), `In ${scheme} colors, ${part}`)
     }
   }
+
+  await use("[aria-label='Pages in the farm']", "12")
+  await use("[role='switch']")
+  await use("[aria-label='Trust the Museum']")
+  await use("[aria-label='Link from']", "tides")
+  await use("[aria-label='Link to']", "gazette")
+  await use(".picker button")
+  await expectDrawingsShow("the workshop, with a farm, trust and a dead end")
+  await use("[aria-label='8. One against a dozen']")
+  await expectDrawingsShow("the farm's chapter")
+  await inPage(() => document.querySelector("table").scrollIntoView())
+  await expectDrawingsShow("the closing table")
 })
