@@ -8,6 +8,7 @@ It's written in Stet, whose pages are experimental, and has only been tried in C
 
     stet run --watch    # serves it, and needs Node 22.15 or later
     stet test           # the page tests need Chromium
+    stet test --scripts # also checks forced colors, in Chromium
     stet prove
     stet release        # writes the site to site/dist
 
@@ -76,6 +77,7 @@ The window:
 - After resizing or turning, the part that was being read is still in view. That's the chapter's beginning if it showed, and otherwise whatever was halfway down the essay. A control that has the focus and showed stays in view too, if there's room for both.
 - The page fits any window that's at least 320 pixels wide and 240 tall, at the usual size of text. The essay, its controls, the map and the list then need no scrolling sideways. Only the closing table does, within its own box.
 - A window that's under 280 tall, or under both 568 wide and 480 tall, is too small to share. There the essay and the stage take turns, by the buttons Essay, Map and List along the top. The experiment runs on behind the essay, and the essay keeps its place behind the stage.
+- With forced colors, as in a high-contrast theme, the map and the chart keep their own colors on their dark ground. The words, the bars and the ticks take the theme's.
 
 ## What's proved
 
@@ -137,6 +139,7 @@ These rules are proved of the arithmetic, for every web, with any farm and any t
 - That the rest of the code never panics, including the forecast and the views.
 - All that's drawn and said: the list, its marks and their words for a screen reader, the receipts, the map, the chart, the table, the worth and the oscillation notice. agreement.tests checks the list, its marks, the receipt, the map, the table and the notice against each other, through random steps and every change of verdict.
 - The dots, with and without reduced motion, scrolling, keeping the reader's place through a resize, the way round by keyboard, guessing, which arrow a click cuts, the controls for links, the farm and trust, Undo, the rest of the challenges and the small-screen layouts.
+- That what's drawn can be seen with light and dark forced colors. A page test can't turn those on, so test/forced_colors.mjs drives Chromium itself, and measures each kind of drawing's contrast in pictures. To look for yourself, open DevTools' Rendering panel, and emulate `forced-colors: active` with each color scheme.
 
 REVIEWS.md lists the bugs that these tests are known to miss.
 

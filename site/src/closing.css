@@ -19,3 +19,7 @@
 
 .tally { display: inline-grid; grid-template-columns: auto 2rem; gap: 0.4rem; place-items: center; }
 .blot { aspect-ratio: 1; margin-block: -0.5rem; border-radius: 50%; background: #e9a23b; }
+
+@media (forced-colors: active) {
+  .blot { background: Highlight; }
+}

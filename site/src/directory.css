@@ -16,3 +16,7 @@ button:hover { background: var(--night-line); }
 button[aria-pressed="true"] { background: var(--moon); color: var(--night); }
 strong { font-weight: 600; }
 small { display: block; color: inherit; font-size: 0.78rem; opacity: 0.72; }
+
+@media (forced-colors: active) {
+  button[aria-pressed="true"] { forced-color-adjust: none; background: Highlight; color: HighlightText; }
+}

@@ -13,3 +13,8 @@
 .pan:first-child .weight {
   background: linear-gradient(90deg, var(--muted-foreground) 82%, transparent 0) 0 / calc(100% / 12);
 }
+
+@media (forced-colors: active) {
+  .weight { forced-color-adjust: none; background: Highlight; }
+  .pan:first-child .weight { background-image: linear-gradient(90deg, CanvasText 82%, transparent 0); }
+}

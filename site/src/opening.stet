@@ -73,7 +73,7 @@ pub view Release() {
       }
     </div>
     <p class="footnote">
-      "Every dot rolls its own dice, so the real head count wobbles. That’s the white tick on each "
+      "Every dot rolls its own dice, so the real head count wobbles. That’s the tick on each "
       "bar. The scores leave luck out, and always total exactly 1000."
     </p>
   </Passage>

@@ -93,3 +93,8 @@
   background: var(--night-raised);
   border-top: 1px solid var(--night-line);
 }
+
+@media (forced-colors: active) {
+  .bar { background: Highlight; }
+  .tick { background: CanvasText; outline: 1px solid Canvas; }
+}

@@ -86,3 +86,8 @@
 
   .stage:not(.up), .switcher { display: none; }
 }
+
+/* A theme takes away backgrounds, and leaves the colors of shapes and dots. So the map keeps its night. */
+@media (forced-colors: active) {
+  .scene { forced-color-adjust: none; border-radius: 0.8rem; background: var(--night); }
+}

@@ -20,3 +20,8 @@ path {
 }
 
 .marked { stroke: var(--moon); stroke-opacity: 1; stroke-width: 2.2; }
+
+/* Like the map, the chart keeps its night. */
+@media (forced-colors: active) {
+  svg { forced-color-adjust: none; background: var(--night); box-shadow: 0 0 0 4px var(--night); }
+}
