@@ -138,10 +138,10 @@ These rules are proved of the arithmetic, for every web, with any farm and any t
 - That the crowd starts evenly spread whatever is trusted, that the chart's history has the right figures, and that no other chapter changes the reader's web or its crowd.
 - That the rest of the code never panics, including the forecast and the views.
 - All that's drawn and said: the list, its marks and their words for a screen reader, the receipts, the map, the chart, the table, the worth and the oscillation notice. agreement.tests checks the list, its marks, the receipt, the map, the table and the notice against each other, through random steps and every change of verdict.
-- The dots, with and without reduced motion, scrolling, keeping the reader's place through a resize, the way round by keyboard, guessing, which arrow a click cuts, the controls for links, the farm and trust, Undo, the rest of the challenges and the small-screen layouts.
+- The dots, with and without reduced motion, scrolling, keeping the reader's place through a resize, the way round by keyboard, guessing, which arrow a click cuts, the controls for links, the farm and trust, Undo, the rest of the challenges and the layouts, in windows down to 320 by 240.
 - That what's drawn can be seen with light and dark forced colors. A page test can't turn those on, so test/forced_colors.mjs drives Chromium itself, and measures each kind of drawing's contrast in pictures. To look for yourself, open DevTools' Rendering panel, and emulate `forced-colors: active` with each color scheme.
 
-REVIEWS.md lists the bugs that these tests are known to miss.
+REVIEWS.md begins with the open bugs that these tests are known to miss.
 
 Nothing checks that reduced motion turns off the style sheets' transitions, since a page test finishes those before it looks. After changing the styles, try that in a browser.
 

@@ -1,5 +1,7 @@
 # Reviews
 
+Of the bugs below, only the first review's third and fourth are still open: the count of clicks over the Map tab, and a figure behind a page.
+
 ## 2027-01-08, of bcba006
 
 I tried the built site in Chromium. No score, rank, contribution or verdict was wrong. The four bugs are in the controls and the drawing.
