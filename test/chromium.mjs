@@ -58,9 +58,10 @@ export async function withTab(site, use) {
     sessionId = (await send("Target.attachToTarget", { targetId, flatten: true })).sessionId
     await use(`http://127.0.0.1:${server.address().port}/`, send)
   } finally {
-    browser.kill()
+    // A signal would leave Chromium's other processes writing to the profile as it's removed.
+    browser.stdio[3].write(JSON.stringify({ id: 0, method: "Browser.close" }) + "\0")
     await closed
     server.close()
-    fs.rmSync(profile, { recursive: true, force: true, maxRetries: 10 })
+    await fs.promises.rm(profile, { recursive: true, force: true, maxRetries: 10 })
   }
 }
