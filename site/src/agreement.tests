@@ -2,8 +2,9 @@
 import test_tabs { BrowserTab, css }
 import ./chapters
 import ./experiment { Experiment }
-import ./reading { go_to, numbers, paused_at, points }
 import ./saltby
+import ./readings { gains, numbers, points, receipt }
+import ./steps { go_to, jump_slider, links_back, paused_at, size_slider, toggle_link, toggle_trust }
 import ./web { Farm, FarmSize, Link, Site, TownSite, Web }
 
 with test_tabs
@@ -17,7 +18,7 @@ const own_column = 6
 // Expects all that has to be true of any screen that's wide enough for the map and the list.
 pub fn expect_agreement(tab: BrowserTab) {
   cells = table_cells(tab)
-  has_farm = tab.value("Pages in the farm") != "0"
+  has_farm = tab.value(size_slider) != "0"
   expect cells.size == table_width * if has_farm { 13 } else { 12 }
   for place in 2..table_width {
     figures = if place == own_column {
@@ -54,7 +55,7 @@ pub fn expect_agreement(tab: BrowserTab) {
 
   is_in_workshop = tab.count(css("#chapter-workshop.current")) == 1
   if is_in_workshop and is_settled {
-    expect reading.gains(tab).sum() == farm_loss(tab)
+    expect gains(tab).sum() == farm_loss(tab)
   } else {
     expect tab.count(css(".marks, .remark")) == 0
   }
@@ -84,7 +85,7 @@ fn expect_receipt_agrees(tab: BrowserTab) {
   expect parts.sum() == opened.sum() and numbers(tab, ".sum strong") == opened
 
   // Only a link's line in the receipt mentions one, and only a link has an arrow.
-  lines = reading.receipt(tab)
+  lines = receipt(tab)
   var by_link = List<Int>()
   for i, part in parts {
     if part > 0 and lines[i].contains(" link") { by_link.push(part) }
@@ -201,25 +202,23 @@ fn after(step: Step, tab: BrowserTab, take run: Experiment) -> Experiment {
       Experiment(run.web)
     }
     :toggle(from, to) => {
-      tab.type("Link from", from.title)
-      tab.type("Link to", to.title)
-      tab.click(css(".picker button"))
+      toggle_link(tab, from, to)
       run.rewired(run.web.toggled(Link { from, to }))
     }
     :jumps(jump_percent) => {
-      tab.type(css(reading.jump_slider), "{jump_percent}")
+      tab.type(css(jump_slider), "{jump_percent}")
       run.rewired(Web { ..run.web, jump_percent })
     }
     :resize(size) => {
-      tab.type("Pages in the farm", "{size}")
+      tab.type(size_slider, "{size}")
       run.rewired(Web { ..run.web, farm: Farm { ..run.web.farm, size } })
     }
     :link_back => {
-      tab.click("The owner links back")
+      tab.click(links_back)
       run.rewired(Web { ..run.web, farm: Farm { ..run.web.farm, has_links_back: true } })
     }
     :trust(site) => {
-      tab.click("Trust the {site.title}")
+      toggle_trust(tab, [site])
       run.rewired(run.web.trust_toggled(site))
     }
   }

@@ -1,5 +1,6 @@
 import test_tabs { css, open_tab, wait }
-import ./reading { go_to, numbers, paused_at, points, receipt, toggle_score }
+import ./readings { numbers, paint_at, points, receipt }
+import ./steps { go_to, paused_at, toggle_score }
 
 with test_tabs
 
@@ -80,9 +81,8 @@ test "the lone wanderer follows links, and is painted where her trail ends" {
 
   // Those two pages have one link each, so she has no choice.
   expect tab.texts(css(".trail span")) == ["Cat Blog → Coupon Hut → Gazette"]
-  zoom = tab.bounding_box(css("canvas")).width / 760.0
-  expect tab.color_at(css("canvas"), 449.0 * zoom, 315.0 * zoom).a == 255
-  expect tab.color_at(css("canvas"), 129.0 * zoom, 550.0 * zoom).a == 0
+  expect paint_at(tab, 449.0, 315.0) == 255
+  expect paint_at(tab, 129.0, 550.0) == 0
 }
 
 test "a score opens into its contributions, in the list and on the arrows" {

@@ -1,5 +1,6 @@
 import test_tabs { css }
-import ./reading { paused_at }
+import ./readings { numbers }
+import ./steps { paused_at }
 
 with test_tabs
 
@@ -9,7 +10,7 @@ test "the table has each experiment's final points, and withholds the circle's" 
   expect rows[0] == "Gazette 3 245 0 withheld 102 230"
   expect rows[4] == "Tide Table 2 89 1000 withheld 40 82"
   for place in [3, 4, 6, 7] {
-    expect reading.numbers(tab, "tbody tr > :nth-child({place})").sum() == 1000
+    expect numbers(tab, "tbody tr > :nth-child({place})").sum() == 1000
   }
 
   tab.click(css("th button", showing: "Links in"))

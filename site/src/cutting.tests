@@ -2,13 +2,12 @@
 import random
 import test_tabs { BrowserTab, css }
 import ./geometry { Point }
-import ./reading { marked, paused_at, settle, toggle_link }
 import ./saltby
+import ./readings { points_and_marks }
+import ./steps { paused_at, point_on_map, press_on_map, settle, toggle_link, with_farm, with_link }
 import ./web { Site, town }
 
 with test_tabs
-
-const drawing = ".map > svg"
 
 // A point on a line as the page has drawn it, from 0 at its tail to 1 at its head.
 fn along(path: [F64], t: F64) -> Point {
@@ -21,51 +20,34 @@ fn path_of(tab: BrowserTab, from: Site, to: Site) -> List<F64> {
   path.words().list().filter_map(word => word.to_float())
 }
 
-fn press_at(tab: BrowserTab, at: Point, is_touch: Bool) {
-  if is_touch {
-    tab.finger_down(css(drawing), at.x, at.y)
-    tab.finger_up()
-  } else {
-    tab.point_at(css(drawing), at.x, at.y)
-    tab.pointer_down()
-    tab.pointer_up()
-  }
-}
-
-fn with_link(from: Site, to: Site) -> BrowserTab {
-  tab = paused_at(:workshop)
-  tab.resize(1440, 900)
-  toggle_link(tab, from, to)
-  settle(tab)
-  tab
-}
-
 test "of two arrows that run side by side, either can be cut" {
   set_time_limit(120s)
   is_touch = each(false, true)
   tab = with_link(:tides, :coupons)
+  tab.resize(1440, 900)
   on_old_line = along(path_of(tab, :tides, :gazette), 0.5)
-  press_at(tab, on_old_line, is_touch)
+  press_on_map(tab, on_old_line, is_touch: is_touch)
   expect tab.texts(css(".notice"))
     == ["Cut Tide Table → Gazette. The Gazette will settle at 209, instead of 219."]
   settle(tab)
-  expect marked(tab, :coupons).starts_with("185 +30")
+  expect points_and_marks(tab, :coupons).starts_with("185 +30")
 
   tab.click("Undo")
   settle(tab)
   beside = along(path_of(tab, :tides, :coupons), 0.15)
   expect beside.minus(on_old_line).length() < 15.0
-  press_at(tab, beside, is_touch)
+  press_on_map(tab, beside, is_touch: is_touch)
   expect tab.has_text(css(".notice"), "Cut Tide Table → Coupon Hut.")
   settle(tab)
-  expect marked(tab, :coupons).starts_with("123 ")
+  expect points_and_marks(tab, :coupons).starts_with("123 ")
 }
 
 test "the arrow that a click would cut is the one that lights up, and is named" {
   tab = with_link(:tides, :coupons)
+  tab.resize(1440, 900)
   for (to, t) in [(Site.gazette, 0.5), (Site.coupons, 0.15)] {
     at = along(path_of(tab, :tides, to), t)
-    tab.point_at(css(drawing), at.x, at.y)
+    point_on_map(tab, at)
     expect is_lit(tab, (:tides, to)) and tab.count(css(".line.aimed-at")) == 1
     expect tab.name_of(css(".cutters")) == "Tide Table links to {to.title}"
   }
@@ -73,16 +55,18 @@ test "the arrow that a click would cut is the one that lights up, and is named" 
 
 test "a click that's out of every arrow's reach cuts nothing" {
   tab = paused_at(:workshop)
-  press_at(tab, along(path_of(tab, :cat, :coupons), 0.5).plus(Point { x: 0.0, y: 12.0 }), false)
+  press_on_map(tab, along(path_of(tab, :cat, :coupons), 0.5).plus(Point { x: 0.0, y: 12.0 }))
   expect tab.is_disabled("Undo")
 }
 
 test "a long new arrow doesn't take the clicks on a short old one" {
   tab = with_link(:bait, :forum)
-  press_at(tab, along(path_of(tab, :bait, :coupons), 0.25), false)
+  tab.resize(1440, 900)
+  press_on_map(tab, along(path_of(tab, :bait, :coupons), 0.25))
   expect tab.has_text(css(".notice"), "Cut Bait Shop → Coupon Hut.")
   settle(tab)
-  expect marked(tab, :coupons).starts_with("116 −4") and marked(tab, :forum) == "60 +11 ▲4"
+  expect points_and_marks(tab, :coupons).starts_with("116 −4")
+    and points_and_marks(tab, :forum) == "60 +11 ▲4"
 }
 
 fn distance(path: [F64], point: Point) -> F64 {
@@ -101,12 +85,9 @@ test "in any web, a click cuts the link whose line is nearest, unless that's the
   set_time_limit(240s)
   (seed, is_touch, width, height) = each((1, false, 1440, 900), (2, true, 820, 1180))
   var rng = random.new(seed)
-  tab = paused_at(:workshop)
-  tab.resize(width, height)
   owner = town[rng.below(town.size)]
-  tab.type("Farm’s owner", owner.title)
-  tab.type("Pages in the farm", "9")
-  tab.click("The owner links back")
+  tab = with_farm(owner, 9, has_links_back: true)
+  tab.resize(width, height)
   lanes: List<(Site, Site)> = [(:farm, owner), (owner, :farm)]
   var lines = lanes + saltby.plain.links.map(link => (link.from, link.to))
   while lines.size < 48 {
@@ -124,7 +105,7 @@ test "in any web, a click cuts the link whose line is nearest, unless that's the
     at = along(paths[aim], 0.15 + 0.7 * rng.float()).plus(miss)
 
     // A page or its name may lie over the arrow, and takes the click.
-    tab.point_at(css(drawing), at.x, at.y)
+    point_on_map(tab, at)
     if tab.count(css(".site:hover")) > 0 { continue }
 
     // Lines are drawn to a tenth of a unit, so those that are about as near coincide.
@@ -134,7 +115,7 @@ test "in any web, a click cuts the link whose line is nearest, unless that's the
       List.filled_by(lines.size, i => i).filter(i => distances[i] < least + 0.2).map(i => lines[i])
 
     lit = nearest.filter(ends => is_lit(tab, ends))
-    press_at(tab, at, is_touch)
+    press_on_map(tab, at, is_touch: is_touch)
     if tab.count(css(".arrow")) == lines.size {
       expect nearest.any(ends => lanes.has(ends)) and tab.count(css(".line.aimed-at")) == 0
     } else {

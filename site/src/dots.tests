@@ -1,20 +1,18 @@
 import test_tabs { BrowserTab, css, wait }
 import ./chapters
-import ./reading { points }
+import ./readings { paint_at, points }
+import ./steps { paused_at }
 
 with test_tabs
 
 fn paused_with(is_reduced: Bool, chapter: chapters.Chapter) -> BrowserTab {
-  tab = reading.paused_at(chapter)
+  tab = paused_at(chapter)
   tab.set_reduced_motion(is_reduced)
   wait(3s)
   tab
 }
 
-fn is_painted(tab: BrowserTab, x: F64, y: F64) -> Bool {
-  zoom = tab.bounding_box(css("canvas")).width / 760.0
-  tab.color_at(css("canvas"), x * zoom, y * zoom).a == 255
-}
+fn is_painted(tab: BrowserTab, x: F64, y: F64) -> Bool { paint_at(tab, x, y) == 255 }
 
 // Whether the lone wanderer is painted at the Cat Blog, and at the Coupon Hut.
 fn whereabouts(tab: BrowserTab) -> (Bool, Bool) {

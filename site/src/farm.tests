@@ -1,5 +1,6 @@
 import test_tabs { css }
-import ./reading { go_to, numbers, paused_at, points, receipt, toggle_score }
+import ./readings { numbers, points, receipt }
+import ./steps { go_to, paused_at, toggle_score }
 
 with test_tabs
 

@@ -1,5 +1,5 @@
 import ./crowd { negligible, spread_evenly }
-import ./helpers { AnyWeb }
+import ./any_web { AnyWeb }
 import ./saltby
 import ./web { Farm, Link, town }
 

@@ -2,7 +2,7 @@
 // themselves, since Tab scrolls the page and so can change the chapter.
 import test_tabs { BrowserTab, css, open_tab }
 import ./chapters { Chapter }
-import ./reading
+import ./steps { opened_at, paused_at }
 
 with test_tabs
 
@@ -37,9 +37,7 @@ test "a guess can be made with only a keyboard" {
 test "the keys lead from every chapter to its own map and back, on a wide screen, a tall one and a tiny one" {
   set_time_limit(240s)
   (width, height) = each((1280, 800), (700, 900), (427, 240))
-  tab = open_tab("/")
-  tab.set_frame_rate(4)
-  tab.resize(width, height)
+  tab = opened_at(width, height)
   for chapter in Chapter.all {
     if chapter != :guess {
       press_until(tab, "tab", "Next: {chapter.title}")
@@ -64,7 +62,7 @@ test "on a tall screen, Tab doesn't leave a button under the stage" {
 
 // A page on the map has no outline, and shows the focus by its halo.
 test "the link farm shows when it has the focus" {
-  tab = reading.paused_at(:farm)
+  tab = paused_at(:farm)
   press_until(tab, "shift+tab", "Link Farm on the map")
   expect tab.is_visible(css(":focus .halo"))
 }
@@ -82,9 +80,7 @@ fn expect_focus_shows(tab: BrowserTab, height: Int) {
 test "the focus shows at every stop from the title to the map and back, on a screen of any shape" {
   set_time_limit(480s)
   (width, height) = each((360, 740), (820, 1180), (844, 390), (1280, 800))
-  tab = open_tab("/")
-  tab.set_frame_rate(4)
-  tab.resize(width, height)
+  tab = opened_at(width, height)
   for (key, last_stop) in [("tab", ".site-tides"), ("shift+tab", "#chapter-guess .shortcut")] {
     while not tab.is_focused(css(last_stop)) {
       tab.press(key)

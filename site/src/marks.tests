@@ -1,4 +1,4 @@
-import ./helpers { AnyWeb }
+import ./any_web { AnyWeb }
 import ./saltby
 import ./web { Farm, Link, Web }
 

@@ -2,7 +2,7 @@
 // README.md, shares no code with the rules, and only ever clicks, so it needs no forecast.
 import ./crowd { Crowd }
 import ./experiment { Experiment, Swing }
-import ./helpers { AnyWeb }
+import ./any_web { AnyWeb }
 import ./saltby
 import ./web { Farm, Link, Site, Web, town }
 

@@ -2,7 +2,8 @@
 import random
 import test_tabs { BoundingBox, BrowserTab, css, wait }
 import ./chapters { Chapter }
-import ./reading { go_to, marked, opened_at, settle, shows_whole, toggle_link }
+import ./readings { cover, points_and_marks, shows_whole }
+import ./steps { go_to, opened_at, paused_at, settle, toggle_link }
 
 with test_tabs
 
@@ -55,12 +56,12 @@ test "turning a phone keeps the top of the workshop in view, and the reader's li
   for (width, height) in [(844, 390), (390, 844)] {
     tab.resize(width, height)
     expect shows_whole(tab, css("#chapter-workshop h2"), width, height)
-    expect marked(tab, :cat) == "91 +68 ▲8"
+    expect points_and_marks(tab, :cat) == "91 +68 ▲8"
   }
 }
 
 test "a control that took the stage early keeps it, and stays in view" {
-  tab = reading.paused_at(:farm)
+  tab = paused_at(:farm)
   tab.scroll_by(css("#chapter-farm h2"), 0.0, 385.0)
   tab.click("Add this link")
   for (width, height) in [(1280, 600), (390, 844), (1920, 1080)] {
@@ -77,8 +78,7 @@ const windows: List<(Int, Int)> = [
 
 // The top and the bottom of the part of the window that shows the essay.
 fn essay_area(tab: BrowserTab, height: Int) -> (F64, F64) {
-  cover = reading.cover(tab)
-  (if cover.x < 1.0 { max(cover.y + cover.height, 0.0) } else { 0.0 }, F64(height))
+  (cover(tab).map(box => max(box.y + box.height, 0.0)) else 0.0, F64(height))
 }
 
 fn parts(tab: BrowserTab) -> List<BoundingBox> {
@@ -106,7 +106,7 @@ fn part_being_read(tab: BrowserTab, height: Int) -> Int {
 test "from anywhere in the essay, any resizing keeps the experiment and what's being read" {
   set_time_limit(240s)
   var rng = random.new(each(1..=3))
-  tab = reading.paused_at(:walk)
+  tab = paused_at(:walk)
   for chapter in Chapter.all[..] + [Chapter.workshop, Chapter.workshop, Chapter.workshop] {
     trip = rng.sample(windows, 3)
     (width, height) = trip[0]

@@ -1,26 +1,13 @@
 // The marks that show who gained by the last change, and who paid.
 import test_tabs { BrowserTab, css, wait }
-import ./geometry
-import ./reading { go_to, jump_slider, marked, paused_at, settle, sweep, toggle_link }
+import ./readings { gains, has_no_marks, marked_rows, marks_caption, points_and_marks }
+import ./steps {
+  go_to, hold_thumb, hold_wire, jump_slider, paused_at, settle, size_slider, sweep, toggle_link,
+  toggle_trust, winning_farm, with_link, with_owner,
+}
 import ./web { Site }
 
 with test_tabs
-
-const size_slider = "Pages in the farm"
-const caption = "Marks are since the last change."
-
-fn marked_rows(tab: BrowserTab) -> List<Text> {
-  reading.listed_sites(tab).map(site => "{site.title} {marked(tab, site)}")
-}
-
-fn has_no_marks(tab: BrowserTab) -> Bool { tab.count(css(".marks, .since, .farm-loss")) == 0 }
-
-fn with_good_link() -> BrowserTab {
-  tab = paused_at(:workshop)
-  toggle_link(tab, :gazette, :cat)
-  settle(tab)
-  tab
-}
 
 const good_link_rows: List<Text> = [
   "Gazette 244 +14", "Coupon Hut 168 +45 ▲1", "Tavern 113 −36 ▼1", "Cat Blog 91 +68 ▲8",
@@ -37,11 +24,11 @@ test "there are no marks until a change has settled, and then every row has its 
   tab.click("Play")
   wait(20s)
   expect marked_rows(tab) == good_link_rows
-  expect tab.texts(css(".remark")) == [caption]
+  expect tab.texts(css(".remark")) == [marks_caption]
 }
 
 test "a screen reader hears the marks as words" {
-  tab = with_good_link()
+  tab = with_link(:gazette, :cat)
   expect tab.name_of(css(".score-cat button")) == "4 Cat Blog 91 gained 68 points, up 8 places"
   expect tab.name_of(css(".score-tavern button")) == "3 Tavern 113 lost 36 points, down 1 place"
   expect tab.name_of(css(".score-gazette button")) == "1 Gazette 244 gained 14 points"
@@ -49,7 +36,7 @@ test "a screen reader hears the marks as words" {
 
 test "another chapter and spreading the crowd out aren't changes, and Undo is" {
   set_time_limit(120s)
-  tab = with_good_link()
+  tab = with_link(:gazette, :cat)
   go_to(tab, :farm)
   tab.type(css(".current input"), "40")
   settle(tab)
@@ -75,17 +62,15 @@ test "a change is measured from a final result that the reader didn't wait for" 
   toggle_link(tab, :gazette, :cat)
   toggle_link(tab, :tides, :gazette)
   tab.click("Skip ahead")
-  expect [Site.gazette, Site.cat, Site.bakery, Site.band, Site.ferry].map(site => marked(tab, site))
-    == ["206 −38", "87 −4", "49 +7 ▲2", "49 +4 ▼1", "49 +4 ▼1"]
+  expect [Site.gazette, Site.cat, Site.bakery, Site.band, Site.ferry].map(
+    site => points_and_marks(tab, site)
+  ) == ["206 −38", "87 −4", "49 +7 ▲2", "49 +4 ▼1", "49 +4 ▼1"]
 }
 
 test "drawing a link that's already there isn't a change" {
-  tab = with_good_link()
-  for site in [Site.gazette, Site.cat] {
-    tab.point_at(css(".map > svg"), geometry.center(site).x, geometry.center(site).y)
-    if site == :gazette { tab.pointer_down() } else { tab.pointer_up() }
-  }
-
+  tab = with_link(:gazette, :cat)
+  hold_wire(tab, :gazette, :cat)
+  tab.pointer_up()
   expect tab.is_visible("The Gazette already links to the Cat Blog.")
   expect marked_rows(tab) == good_link_rows
 }
@@ -105,26 +90,16 @@ test "a change to or from a web that oscillates has no marks" {
     == ["No marks: before the last change, the shares kept oscillating."]
 }
 
-// The Cat Blog's farm of twelve, with links back, once it has settled.
-fn winning_farm() -> BrowserTab {
-  tab = paused_at(:workshop)
-  tab.type("Farm’s owner", "Cat Blog")
-  tab.type(size_slider, "12")
-  tab.click("The owner links back")
-  settle(tab)
-  tab
-}
-
 test "links back and trust are changes, and the farm has points but no places" {
   set_time_limit(120s)
   tab = winning_farm()
-  expect [Site.cat, Site.gazette, Site.farm].map(site => marked(tab, site))
+  expect [Site.cat, Site.gazette, Site.farm].map(site => points_and_marks(tab, site))
     == ["227 +149 ▲4", "123 −90 ▼1", "253 +178"]
-  tab.click("Trust the Lighthouse")
+  toggle_trust(tab, [:lighthouse])
   settle(tab)
-  expect [Site.lighthouse, Site.cat, Site.farm].map(site => marked(tab, site))
+  expect [Site.lighthouse, Site.cat, Site.farm].map(site => points_and_marks(tab, site))
     == ["227 +168 ▲4", "35 −192 ▼8", "27 −226"]
-  expect tab.texts(css(".remark")) == [caption]
+  expect tab.texts(css(".remark")) == [marks_caption]
 }
 
 test "a line under the list gives the loss of a farm that's removed" {
@@ -133,39 +108,39 @@ test "a line under the list gives the loss of a farm that's removed" {
   tab.click("Restore Saltby")
   expect has_no_marks(tab)
   settle(tab)
-  expect (marked(tab, :gazette), marked(tab, :cat)) == ("230 +107 ▲1", "23 −204 ▼11")
-  expect reading.gains(tab).sum() == 253
+  expect (points_and_marks(tab, :gazette), points_and_marks(tab, :cat))
+    == ("230 +107 ▲1", "23 −204 ▼11")
+  expect gains(tab).sum() == 253
   expect tab.texts(css(".scores + .farm-loss"))
     == ["The Link Farm was removed, and lost 253 points."]
 
   tab.click("Undo")
   settle(tab)
-  expect marked(tab, :farm) == "253 +253" and tab.texts(css(".remark")) == [caption]
+  expect points_and_marks(tab, :farm) == "253 +253" and tab.texts(css(".remark")) == [marks_caption]
 }
 
 test "one sweep of the farm's slider is one change, and one that ends where it began is none" {
   set_time_limit(120s)
   is_touch = each(false, true)
-  tab = paused_at(:workshop)
-  tab.type("Farm’s owner", "Cat Blog")
+  tab = with_owner(:cat)
   sweeps: List<List<F64>> = [[0.0, 0.6, 0.24], [0.24, 0.0, 0.24]]
   for stops in sweeps {
     sweep(tab, size_slider, stops, is_touch)
     settle(tab)
     expect tab.value(size_slider) == "12"
-    expect (marked(tab, :cat), marked(tab, :farm)) == ("78 +55 ▲7", "75 +75")
+    expect (points_and_marks(tab, :cat), points_and_marks(tab, :farm)) == ("78 +55 ▲7", "75 +75")
   }
 
   sweep(tab, size_slider, [0.24, 0.5, 0.0], is_touch)
   settle(tab)
-  expect marked(tab, :cat) == "23 −55 ▼7"
+  expect points_and_marks(tab, :cat) == "23 −55 ▼7"
   expect tab.texts(css(".farm-loss")) == ["The Link Farm was removed, and lost 75 points."]
 }
 
 const half_jumps_rows: List<Text> = ["172 −58", "67 +19 ▲3", "63 +4 ▼1"]
 
 fn jump_rows(tab: BrowserTab) -> List<Text> {
-  [Site.gazette, Site.bakery, Site.museum].map(site => marked(tab, site))
+  [Site.gazette, Site.bakery, Site.museum].map(site => points_and_marks(tab, site))
 }
 
 test "so is a sweep of the chance of a jump, though Undo doesn't hear of it" {
@@ -192,14 +167,11 @@ test "a sweep ends when it's let go or interrupted, even if the slider keeps the
   is_interrupted = each(false, true)
   tab = paused_at(:workshop)
   tab.focus(slider)
-  box = tab.bounding_box(slider)
-  (xs, y) = (stops.map(stop => 8.0 + stop * (box.width - 16.0)), box.height / 2.0)
-  tab.finger_down(slider, xs[0], y)
-  tab.finger_move(slider, xs[1], y)
+  hold_thumb(tab, slider, stops, is_touch: true)
   if is_interrupted { tab.cancel_touch() } else { tab.finger_up() }
   sweep(tab, slider, stops.reversed(), true)
   settle(tab)
-  expect tab.is_visible(caption) and marked(tab, :gazette) == gazette
+  expect tab.is_visible(marks_caption) and points_and_marks(tab, :gazette) == gazette
 }
 
 // The press moves this slider before the other one hears that it has lost the focus.
@@ -209,18 +181,12 @@ test "a sweep that takes the focus from another slider is still one change" {
     (css(jump_slider), size_slider, [0.6, 0.24], "78 +55 ▲7"),
     (size_slider, css(jump_slider), [0.8, 0.5], "51 +28"),
   )
-  tab = paused_at(:workshop)
-  tab.type("Farm’s owner", "Cat Blog")
+  tab = with_owner(:cat)
   tab.focus(other)
-  box = tab.bounding_box(slider)
-  for i, stop in stops {
-    tab.point_at(slider, 8.0 + stop * (box.width - 16.0), box.height / 2.0)
-    if i == 0 { tab.pointer_down() }
-  }
-
+  hold_thumb(tab, slider, stops)
   tab.pointer_up()
   settle(tab)
-  expect marked(tab, :cat) == cat
+  expect points_and_marks(tab, :cat) == cat
 }
 
 test "a key that's held is one sweep, whose marks show before it's let go" {
@@ -242,20 +208,20 @@ test "a key that's held is one sweep, whose marks show before it's let go" {
   for key in ["right", "left"] { tab.press(key) }
 
   wait(10s)
-  expect marked(tab, :gazette) == "230 +2"
+  expect points_and_marks(tab, :gazette) == "230 +2"
 }
 
 test "names, scores and marks can all be read on a phone, and in the narrowest list" {
   set_time_limit(120s)
   (width, height) = each((320, 640), (568, 320), (1100, 700), (1440, 900))
   tab = winning_farm()
-  tab.click("Trust the Lighthouse")
+  toggle_trust(tab, [:lighthouse])
   settle(tab)
   tab.resize(width, height)
   tab.press_in("Next: Rewire it yourself", "enter")
   if width < 1100 { tab.tap("List") }
 
-  expect marked(tab, :lighthouse) == "227 +168 ▲4"
+  expect points_and_marks(tab, :lighthouse) == "227 +168 ▲4"
   expect not tab.overflows_horizontally(css("html, .panel, .summary, .title, .points, .signs > *"))
   parts = tab.bounding_boxes(css(".summary :is(.title, .points, .signs, .track)"))
   expect parts.size == 13 * 4
@@ -267,13 +233,14 @@ test "names, scores and marks can all be read on a phone, and in the narrowest l
 
 test "a starved farm comes and goes with the ranking still up, and has no gain or loss" {
   tab = paused_at(:workshop)
-  tab.click("Trust the Museum")
+  toggle_trust(tab, [:museum])
   settle(tab)
   tab.type(size_slider, "50")
   expect tab.count(css(".marks")) == 13 and tab.texts(css(".signs")).all(signs => signs == "")
   tab.type(size_slider, "0")
   expect tab.count(css(".marks")) == 12 and tab.texts(css(".signs")).all(signs => signs == "")
-  expect tab.texts(css(".remark")) == [caption, "The Link Farm was removed, and lost 0 points."]
+  expect tab.texts(css(".remark"))
+    == [marks_caption, "The Link Farm was removed, and lost 0 points."]
 }
 
 test "without jumps, the marks follow a new outcome from the same “before”" {
@@ -282,13 +249,14 @@ test "without jumps, the marks follow a new outcome from the same “before”" 
   tab.type(css(jump_slider), "0")
   toggle_link(tab, :tides, :gazette)
   settle(tab)
-  expect marked(tab, :tides) == "1000 +911 ▲4"
+  expect points_and_marks(tab, :tides) == "1000 +911 ▲4"
 
   // The whole crowd is stuck at the Tide Table, so a second dead end gets nobody until it's spread.
   toggle_link(tab, :coupons, :gazette)
   settle(tab)
-  expect (marked(tab, :tides), marked(tab, :coupons)) == ("1000", "0")
+  expect (points_and_marks(tab, :tides), points_and_marks(tab, :coupons)) == ("1000", "0")
   tab.click("Spread the crowd out again")
   settle(tab)
-  expect (marked(tab, :tides), marked(tab, :coupons)) == ("275 −725 ▼1", "725 +725 ▲1")
+  expect (points_and_marks(tab, :tides), points_and_marks(tab, :coupons))
+    == ("275 −725 ▼1", "725 +725 ▲1")
 }

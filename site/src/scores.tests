@@ -1,5 +1,5 @@
 import ./crowd { grains_per_point, placed, spread_evenly }
-import ./helpers { AnyWeb }
+import ./any_web { AnyWeb }
 import ./saltby
 import ./web { town }
 

@@ -2,20 +2,15 @@
 import random
 import test_tabs { BrowserTab, css }
 import ./experiment { Experiment }
-import ./reading { jump_slider, marked, paused_at, settle, toggle_link }
 import ./saltby
+import ./readings { points_and_marks }
+import ./steps {
+  hold_thumb, jump_slider, paused_at, point_along, settle, size_slider, toggle_link, with_owner,
+}
 import ./web { Farm, Web }
 import ./wording
 
 with test_tabs
-
-const size_slider = "Pages in the farm"
-
-fn with_cat_as_owner() -> BrowserTab {
-  tab = paused_at(:workshop)
-  tab.type("Farm’s owner", "Cat Blog")
-  tab
-}
 
 // Holds → for some steps, presses ← just before letting go of it, and holds ← for some more.
 fn roll_keys(tab: BrowserTab, slider: Str, up: Int, down: Int) {
@@ -30,22 +25,17 @@ fn roll_keys(tab: BrowserTab, slider: Str, up: Int, down: Int) {
   tab.key_up("left")
 }
 
-fn point_along(tab: BrowserTab, slider: Str, fraction: F64) {
-  box = tab.bounding_box(slider)
-  tab.point_at(slider, 8.0 + fraction * (box.width - 16.0), box.height / 2.0)
-}
-
 fn expect_one_sweep_to_twelve(tab: BrowserTab) {
   settle(tab)
   expect tab.value(size_slider) == "12"
-  expect (marked(tab, :cat), marked(tab, :farm)) == ("78 +55 ▲7", "75 +75")
+  expect (points_and_marks(tab, :cat), points_and_marks(tab, :farm)) == ("78 +55 ▲7", "75 +75")
   tab.click("Undo")
   expect tab.value(size_slider) == "0"
 }
 
 test "rolling from one key to another is one sweep of the farm's size" {
   set_time_limit(120s)
-  tab = with_cat_as_owner()
+  tab = with_owner(:cat)
   roll_keys(tab, size_slider, 30, 18)
   expect_one_sweep_to_twelve(tab)
 }
@@ -56,15 +46,13 @@ test "it's one sweep of the chance of a jump, too" {
   toggle_link(tab, :gazette, :cat)
   roll_keys(tab, css(jump_slider), 10, 10)
   settle(tab)
-  expect tab.value(css(jump_slider)) == "15" and marked(tab, :cat) == "91 +68 ▲8"
+  expect tab.value(css(jump_slider)) == "15" and points_and_marks(tab, :cat) == "91 +68 ▲8"
 }
 
 test "a tap of Shift doesn't split a drag" {
-  tab = with_cat_as_owner()
+  tab = with_owner(:cat)
   tab.focus(size_slider)
-  point_along(tab, size_slider, 0.0)
-  tab.pointer_down()
-  point_along(tab, size_slider, 0.6)
+  hold_thumb(tab, size_slider, [0.0, 0.6])
   tab.key_down("shift")
   tab.key_up("shift")
   point_along(tab, size_slider, 0.24)
@@ -73,12 +61,11 @@ test "a tap of Shift doesn't split a drag" {
 }
 
 test "nor does a key that's still held on the other slider" {
-  tab = with_cat_as_owner()
+  tab = with_owner(:cat)
   tab.focus(css(jump_slider))
   tab.key_down("right")
   tab.key_down("left")
-  point_along(tab, size_slider, 0.6)
-  tab.pointer_down()
+  hold_thumb(tab, size_slider, [0.6])
   for key in ["right", "left"] { tab.key_up(key) }
 
   point_along(tab, size_slider, 0.24)
@@ -142,7 +129,7 @@ test "whatever goes up or down, a sweep lasts just while something that moves th
   set_time_limit(240s)
   slider = each(size_slider, css(jump_slider))
   var rng = random.new(each(1, 2))
-  tab = with_cat_as_owner()
+  tab = with_owner(:cat)
   var hand = Hand { slider, stops: [tab.value(slider)] }
   for _ in 0..8 {
     tab.focus(slider)

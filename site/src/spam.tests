@@ -1,43 +1,22 @@
 import test_tabs { BrowserTab, css }
-import ./geometry { center }
-import ./reading {
-  go_to, jump_slider, numbers, paused_at, points, receipt, settle, sweep, toggle_link, toggle_score,
+import ./geometry
+import ./readings { farm_settings, listed_sites, numbers, points, receipt }
+import ./steps {
+  go_to, hold_wire, jump_slider, links_back, paused_at, press_on_map, settle, size_slider, sweep,
+  toggle_link, toggle_score, toggle_trust, winning_farm, with_farm,
 }
 import ./web { Site }
 
 with test_tabs
-
-const size_slider = "Pages in the farm"
-const links_back = "The owner links back"
-const drawing = ".map > svg"
-
-fn with_farm(owner: Site, size: Int) -> BrowserTab {
-  tab = paused_at(:workshop)
-  tab.type("Farm’s owner", owner.title)
-  tab.type(size_slider, "{size}")
-  tab
-}
-
-// The Cat Blog's farm of twelve, with links back, once it has settled.
-fn winning_farm() -> BrowserTab {
-  tab = with_farm(:cat, 12)
-  tab.click(links_back)
-  settle(tab)
-  tab
-}
 
 // A row's rank, name and points. Its marks are for scoreboard.tests.
 fn row(tab: BrowserTab, site: Site) -> Text {
   tab.texts(css(".score-{site.name} :is(.rank, .title, .points)")).join(" ")
 }
 
-fn rows(tab: BrowserTab) -> List<Text> { reading.listed_sites(tab).map(site => row(tab, site)) }
+fn rows(tab: BrowserTab) -> List<Text> { listed_sites(tab).map(site => row(tab, site)) }
 
 fn worth(tab: BrowserTab) -> Text { tab.texts(css(".worth"))[0] }
-
-fn farm_settings(tab: BrowserTab) -> (Text, Text, Bool) {
-  (tab.value("Farm’s owner"), tab.value(size_slider), tab.is_checked(links_back))
-}
 
 test "a farm of twelve for the Coupon Hut has the figures of “One against a dozen”" {
   tab = with_farm(:coupons, 12)
@@ -153,29 +132,19 @@ test "a key that's held on the slider is one sweep" {
 test "the farm's links can't be drawn or cut on the map" {
   tab = winning_farm()
   for (from, to) in [(Site.farm, Site.gazette), (Site.gazette, Site.farm)] {
-    tab.point_at(css(drawing), center(from).x, center(from).y)
-    tab.pointer_down()
-    tab.point_at(css(drawing), center(to).x, center(to).y)
+    hold_wire(tab, from, to)
     tab.pointer_up()
   }
 
-  for lane in [geometry.lane_to(:cat), geometry.lane_from(:cat)] {
-    tab.point_at(css(drawing), lane.at(0.5).x, lane.at(0.5).y)
-    tab.pointer_down()
-    tab.pointer_up()
-  }
+  for lane in [geometry.lane_to(:cat), geometry.lane_from(:cat)] { press_on_map(tab, lane.at(0.5)) }
 
   expect tab.count(css(".arrow")) == 24 and tab.count(css(".cutter")) == 22
   expect row(tab, :cat) == "1 Cat Blog 227"
 }
 
-fn trust(tab: BrowserTab, sites: [Site]) {
-  for site in sites { tab.click("Trust the {site.title}") }
-}
-
 test "trust weakens a farm with links back, and starves one without" {
   tab = winning_farm()
-  trust(tab, [:lighthouse, :museum])
+  toggle_trust(tab, [:lighthouse, :museum])
   settle(tab)
   expect [Site.gazette, Site.cat, Site.farm].map(site => row(tab, site))
     == ["1 Gazette 171", "9 Cat Blog 50", "Link Farm 39"]
@@ -201,7 +170,7 @@ test "trust weakens a farm with links back, and starves one without" {
 
 test "trusting the owner feeds its farm" {
   tab = winning_farm()
-  trust(tab, [:cat])
+  toggle_trust(tab, [:cat])
   settle(tab)
   expect row(tab, :cat) == "1 Cat Blog trusted 454" and row(tab, :farm) == "Link Farm 356"
   expect tab.texts(css(".landing")) == ["Every jump lands on the Cat Blog."]
@@ -213,7 +182,7 @@ test "trusting the owner feeds its farm" {
 
 test "a dead end's readers jump to the trusted pages, and it lists no jumps itself" {
   tab = paused_at(:workshop)
-  trust(tab, [:lighthouse, :museum])
+  toggle_trust(tab, [:lighthouse, :museum])
   toggle_link(tab, :tides, :gazette)
   settle(tab)
   expect rows(tab)[..4]
@@ -229,7 +198,7 @@ test "an owner and its farm can oscillate, and without jumps trust can't help" {
   toggle_link(tab, :cat, :coupons)
   tab.click("Spread the crowd out again")
   for is_trusting in [false, true] {
-    if is_trusting { trust(tab, [:gazette]) }
+    if is_trusting { toggle_trust(tab, [:gazette]) }
     tab.click("Skip ahead")
     before = numbers(tab, ":is(.score-cat, .score-farm) .points")
     tab.click("One click")
@@ -245,7 +214,7 @@ test "an owner and its farm can oscillate, and without jumps trust can't help" {
 test "trusted pages are marked in the reader's web alone, until Undo or Restore clears them" {
   tab = paused_at(:workshop)
   expect tab.count(css(".trust-mark, .title svg")) == 0
-  trust(tab, [:lighthouse, :museum, :ferry, :ferry])
+  toggle_trust(tab, [:lighthouse, :museum, :ferry, :ferry])
   expect tab.count(css(".trust-mark")) == 2 and tab.count(css(".title svg")) == 2
   expect tab.name_of(css(".site:has(.trust-mark).site-museum")) == "Museum on the map, trusted"
   go_to(tab, :jump)
@@ -287,8 +256,7 @@ test "the farm and the trust can be set on a phone, and fit it" {
 }
 
 test "a farm of six leaves the Cat Blog second, and one of seven solves the challenge" {
-  tab = with_farm(:cat, 6)
-  tab.click(links_back)
+  tab = with_farm(:cat, 6, has_links_back: true)
   settle(tab)
   expect row(tab, :cat).starts_with("2 Cat Blog") and tab.count(css(".solved")) == 0
   tab.type(size_slider, "7")
@@ -298,8 +266,7 @@ test "a farm of six leaves the Cat Blog second, and one of seven solves the chal
 }
 
 test "a farm of eight solves nothing, even with the link that would solve the first challenge" {
-  tab = with_farm(:cat, 8)
-  tab.click(links_back)
+  tab = with_farm(:cat, 8, has_links_back: true)
   settle(tab)
   expect row(tab, :cat).starts_with("1 Cat Blog")
   toggle_link(tab, :gazette, :cat)
@@ -319,7 +286,7 @@ test "the closing table has the farm's row last, and says what's behind the read
   }
 
   expect numbers(tab, own)[0] == 227
-  trust(tab, [:museum])
+  toggle_trust(tab, [:museum])
   tab.type(css(jump_slider), "20")
   expect tab.texts(css(".own-settings")) == [
     "“Your web” has 20% jumps, and trusts the Museum. The Cat Blog has a farm of 12 pages, with links back.",

@@ -1,7 +1,8 @@
 import test_tabs { css, open_tab }
 import ./agreement
 import ./chapters { Chapter }
-import ./reading { numbers, points, receipt }
+import ./readings { numbers, points, receipt }
+import ./steps { paused_at, toggle_trust, with_farm }
 
 with test_tabs
 
@@ -27,7 +28,7 @@ test "on a small phone held sideways, the count of clicks is clear of the tabs" 
 }
 
 test "on a phone, tapping a page turns to its contributions" {
-  tab = reading.paused_at(:receipts)
+  tab = paused_at(:receipts)
   tab.resize(390, 800)
   tab.press_in("Next: Open a score", "enter")
   expect points(tab).is_empty() and numbers(tab, ".site tspan").sum() == 1000
@@ -41,7 +42,7 @@ test "on a phone, tapping a page turns to its contributions" {
 
 test "whatever the reader does, the figures add up and agree, and only a settled web is ranked" {
   set_time_limit(240s)
-  tab = reading.paused_at(each(:circle, :workshop))
+  tab = paused_at(each(:circle, :workshop))
   always(
     () => {
       agreement.expect_agreement(tab)
@@ -53,10 +54,8 @@ test "whatever the reader does, the figures add up and agree, and only a settled
 
 test "they add up and agree from a web with a farm and trust, too" {
   set_time_limit(240s)
-  tab = reading.paused_at(:workshop)
-  tab.type("Pages in the farm", "50")
-  tab.click("The owner links back")
-  tab.click("Trust the Museum")
+  tab = with_farm(:coupons, 50, has_links_back: true)
+  toggle_trust(tab, [:museum])
   always(
     () => {
       agreement.expect_agreement(tab)

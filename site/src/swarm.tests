@@ -1,5 +1,5 @@
 import ./experiment { Experiment }
-import ./helpers { AnyWeb }
+import ./any_web { AnyWeb }
 import ./saltby
 import ./web { Farm }
 

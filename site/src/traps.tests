@@ -1,5 +1,6 @@
 import test_tabs { css, wait }
-import ./reading { go_to, numbers, paused_at, points, receipt, toggle_score }
+import ./readings { numbers, paint_at, points, receipt }
+import ./steps { go_to, paused_at, toggle_score }
 import ./web { town }
 
 with test_tabs
@@ -64,7 +65,6 @@ test "the dots and their ticks are where the crowd is" {
   expect tab.attribute(css(".score-gazette .tick"), "style") == "left: 0%;"
 
   // These are the first seats at the Tide Table and at the Gazette.
-  zoom = tab.bounding_box(css("canvas")).width / 760.0
-  expect tab.color_at(css("canvas"), 489.0 * zoom, 125.0 * zoom).a == 255
-  expect tab.color_at(css("canvas"), 449.0 * zoom, 315.0 * zoom).a == 0
+  expect paint_at(tab, 489.0, 125.0) == 255
+  expect paint_at(tab, 449.0, 315.0) == 0
 }

@@ -2,13 +2,13 @@
 import random
 import test_tabs { BrowserTab, css }
 import ./chapters { Chapter }
-import ./reading { jump_slider, opened_at, shows_whole, sweep }
+import ./readings { cover, shows_whole }
+import ./steps { jump_slider, opened_at, paused_at, sweep }
 
 with test_tabs
 
 fn scroll_to_top(tab: BrowserTab, target: Str) {
-  cover = reading.cover(tab)
-  top = if cover.x < 1.0 { cover.height } else { 0.0 }
+  top = cover(tab)?.height else 0.0
   tab.scroll_by(css("html"), 0.0, tab.bounding_box(target).y - top - 8.0)
 }
 
@@ -79,7 +79,7 @@ test "any window from 320 by 240 has room for lines of the essay, its controls, 
   set_time_limit(240s)
   width = each(widths)
   var rng = random.new(width)
-  tab = reading.paused_at(:workshop)
+  tab = paused_at(:workshop)
   for height in heights { expect_room(tab, width, height) }
 
   for _ in 0..2 {

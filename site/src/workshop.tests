@@ -1,32 +1,16 @@
 import test_tabs { BrowserTab, css }
 import ./geometry { bowed, center, label_offset }
-import ./reading { go_to, jump_slider, numbers, paused_at, points, receipt }
-import ./web { town }
+import ./readings { numbers, points, receipt }
+import ./steps {
+  drawing, go_to, hold_wire, jump_slider, paused_at, pick_link, point_on_map, press_on_map,
+  toggle_link,
+}
+import ./web { Site, town }
 
 with test_tabs
 
-const drawing = ".map > svg"
-
-fn point_to(tab: BrowserTab, site: Site) {
-  tab.point_at(css(drawing), center(site).x, center(site).y)
-}
-
-fn hold_wire(tab: BrowserTab, from: Site, to: Site) {
-  point_to(tab, from)
-  tab.pointer_down()
-  point_to(tab, to)
-}
-
 fn click_arrow(tab: BrowserTab, from: Site, to: Site) {
-  middle = bowed(center(from), center(to)).at(0.5)
-  tab.point_at(css(drawing), middle.x, middle.y)
-  tab.pointer_down()
-  tab.pointer_up()
-}
-
-fn pick(tab: BrowserTab, from: Site, to: Site) {
-  tab.type("Link from", from.title)
-  tab.type("Link to", to.title)
+  press_on_map(tab, bowed(center(from), center(to)).at(0.5))
 }
 
 fn arrows(tab: BrowserTab) -> Int { tab.count(css(".arrow")) }
@@ -54,7 +38,7 @@ test "a drag that's abandoned changes nothing" {
   hold_wire(tab, :gazette, :cat)
   match each(0..3) {
     0 => tab.point_at(css(drawing), 240.0, 660.0)
-    1 => point_to(tab, :gazette)
+    1 => point_on_map(tab, center(:gazette))
     else => tab.press("escape")
   }
 
@@ -120,9 +104,9 @@ test "clicking an arrow cuts it, and Undo brings it back" {
 
 test "the picker adds and cuts, and refuses a link from a page to itself" {
   tab = paused_at(:workshop)
-  pick(tab, :cat, :cat)
+  pick_link(tab, :cat, :cat)
   expect tab.is_disabled("Pick two different pages")
-  pick(tab, :cat, :museum)
+  pick_link(tab, :cat, :museum)
   tab.click("Add this link")
   expect tab.count(css(".arrow.from-cat.to-museum")) == 1
   tab.click("Cut this link")
@@ -158,8 +142,7 @@ test "a circle of the reader's own is never ranked either" {
   go_to(tab, :workshop)
   expect tab.count(css(".solved")) == 0
   for (from, to) in [(Site.coupons, Site.gazette), (Site.coupons, Site.cat)] {
-    pick(tab, from, to)
-    tab.click(css(".picker button"))
+    toggle_link(tab, from, to)
   }
 
   tab.type(css(jump_slider), "0")
@@ -179,7 +162,7 @@ test "a web that the reader made oscillate isn't ranked when they come back to i
     (:gazette, :tavern), (:ferry, :tavern), (:band, :tides), (:tavern, :ferry), (:tavern, :gazette),
   ]
   for (from, to) in cuts {
-    pick(tab, from, to)
+    pick_link(tab, from, to)
     tab.click("Cut this link")
   }
 
