@@ -4,7 +4,9 @@ import ./chapters
 import ./experiment { Experiment }
 import ./saltby
 import ./readings { gains, numbers, points, receipt }
-import ./steps { go_to, jump_slider, links_back, paused_at, size_slider, toggle_link, toggle_trust }
+import ./steps {
+  go_to, jump_slider, links_back, paused_at, size_slider, toggle_link, toggle_trust, with_farm,
+}
 import ./web { Farm, FarmSize, Link, Site, TownSite, Web }
 
 with test_tabs
@@ -16,7 +18,7 @@ const circle_column = 4
 const own_column = 6
 
 // Expects all that has to be true of any screen that's wide enough for the map and the list.
-pub fn expect_agreement(tab: BrowserTab) {
+fn expect_agreement(tab: BrowserTab) {
   cells = table_cells(tab)
   has_farm = tab.value(size_slider) != "0"
   expect cells.size == table_width * if has_farm { 13 } else { 12 }
@@ -264,4 +266,29 @@ test "every chapter agrees with itself as it opens, and as its crowd moves" {
     tab.click("One click")
     expect_agreement(tab)
   }
+}
+
+test "whatever the reader does, the figures add up and agree, and only a settled web is ranked" {
+  set_time_limit(240s)
+  tab = paused_at(each(:circle, :workshop))
+  always(
+    () => {
+      expect_agreement(tab)
+      true
+    },
+    () => tab.run_random_steps(40),
+  )
+}
+
+test "they add up and agree from a web with a farm and trust, too" {
+  set_time_limit(240s)
+  tab = with_farm(:coupons, 50, has_links_back: true)
+  toggle_trust(tab, [:museum])
+  always(
+    () => {
+      expect_agreement(tab)
+      true
+    },
+    () => tab.run_random_steps(40),
+  )
 }

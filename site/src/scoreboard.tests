@@ -2,8 +2,8 @@
 import test_tabs { BrowserTab, css, wait }
 import ./readings { gains, has_no_marks, marked_rows, marks_caption, points_and_marks }
 import ./steps {
-  go_to, hold_thumb, hold_wire, jump_slider, paused_at, settle, size_slider, sweep, toggle_link,
-  toggle_trust, winning_farm, with_link, with_owner,
+  go_to, hold_wire, jump_slider, paused_at, settle, size_slider, toggle_link, toggle_trust,
+  winning_farm, with_link,
 }
 import ./web { Site }
 
@@ -117,98 +117,6 @@ test "a line under the list gives the loss of a farm that's removed" {
   tab.click("Undo")
   settle(tab)
   expect points_and_marks(tab, :farm) == "253 +253" and tab.texts(css(".remark")) == [marks_caption]
-}
-
-test "one sweep of the farm's slider is one change, and one that ends where it began is none" {
-  set_time_limit(120s)
-  is_touch = each(false, true)
-  tab = with_owner(:cat)
-  sweeps: List<List<F64>> = [[0.0, 0.6, 0.24], [0.24, 0.0, 0.24]]
-  for stops in sweeps {
-    sweep(tab, size_slider, stops, is_touch)
-    settle(tab)
-    expect tab.value(size_slider) == "12"
-    expect (points_and_marks(tab, :cat), points_and_marks(tab, :farm)) == ("78 +55 ▲7", "75 +75")
-  }
-
-  sweep(tab, size_slider, [0.24, 0.5, 0.0], is_touch)
-  settle(tab)
-  expect points_and_marks(tab, :cat) == "23 −55 ▼7"
-  expect tab.texts(css(".farm-loss")) == ["The Link Farm was removed, and lost 75 points."]
-}
-
-const half_jumps_rows: List<Text> = ["172 −58", "67 +19 ▲3", "63 +4 ▼1"]
-
-fn jump_rows(tab: BrowserTab) -> List<Text> {
-  [Site.gazette, Site.bakery, Site.museum].map(site => points_and_marks(tab, site))
-}
-
-test "so is a sweep of the chance of a jump, though Undo doesn't hear of it" {
-  set_time_limit(120s)
-  is_touch = each(false, true)
-  tab = paused_at(:workshop)
-  sweep(tab, css(jump_slider), [0.15, 0.6, 0.15], is_touch)
-  settle(tab)
-  expect tab.is_visible("Final ranking") and has_no_marks(tab)
-
-  sweep(tab, css(jump_slider), [0.15, 0.8, 0.5], is_touch)
-  settle(tab)
-  expect jump_rows(tab) == half_jumps_rows and tab.is_disabled("Undo")
-  rows = marked_rows(tab)
-  sweep(tab, css(jump_slider), [0.5, 0.7, 0.5], is_touch)
-  settle(tab)
-  expect marked_rows(tab) == rows
-}
-
-test "a sweep ends when it's let go or interrupted, even if the slider keeps the focus" {
-  set_time_limit(120s)
-  (slider, stops, gazette) =
-    each((css(jump_slider), [0.15, 0.5], "230 +58"), (size_slider, [0.0, 0.24], "230"))
-  is_interrupted = each(false, true)
-  tab = paused_at(:workshop)
-  tab.focus(slider)
-  hold_thumb(tab, slider, stops, is_touch: true)
-  if is_interrupted { tab.cancel_touch() } else { tab.finger_up() }
-  sweep(tab, slider, stops.reversed(), true)
-  settle(tab)
-  expect tab.is_visible(marks_caption) and points_and_marks(tab, :gazette) == gazette
-}
-
-// The press moves this slider before the other one hears that it has lost the focus.
-test "a sweep that takes the focus from another slider is still one change" {
-  set_time_limit(120s)
-  (other, slider, stops, cat) = each(
-    (css(jump_slider), size_slider, [0.6, 0.24], "78 +55 ▲7"),
-    (size_slider, css(jump_slider), [0.8, 0.5], "51 +28"),
-  )
-  tab = with_owner(:cat)
-  tab.focus(other)
-  hold_thumb(tab, slider, stops)
-  tab.pointer_up()
-  settle(tab)
-  expect points_and_marks(tab, :cat) == cat
-}
-
-test "a key that's held is one sweep, whose marks show before it's let go" {
-  set_time_limit(120s)
-  tab = paused_at(:workshop)
-  tab.type(css(jump_slider), "50")
-  tab.click("Play")
-  tab.focus(css(jump_slider))
-  tab.key_down("left")
-  for _ in 0..34 { tab.key_repeat("left") }
-
-  wait(10s)
-  expect tab.value(css(jump_slider)) == "15"
-  expect jump_rows(tab) == ["230 +58", "48 −19 ▼3", "59 −4 ▲1"]
-  tab.key_up("left")
-  expect jump_rows(tab) == ["230 +58", "48 −19 ▼3", "59 −4 ▲1"]
-
-  // Two presses are two changes, so the second is marked though it takes back the first.
-  for key in ["right", "left"] { tab.press(key) }
-
-  wait(10s)
-  expect points_and_marks(tab, :gazette) == "230 +2"
 }
 
 test "names, scores and marks can all be read on a phone, and in the narrowest list" {

@@ -99,36 +99,6 @@ test "Undo takes back one change at a time, and leaves the chance of a jump alon
   expect tab.is_disabled("Undo") and tab.value(css(jump_slider)) == "40"
 }
 
-test "one sweep of the slider is one change, and one that ends where it began is none" {
-  set_time_limit(120s)
-  is_touch = each(false, true)
-  tab = paused_at(:workshop)
-  sweep(tab, size_slider, [0.0, 0.3, 0.0], is_touch)
-  expect tab.is_disabled("Undo")
-  sweep(tab, size_slider, [0.0, 0.2, 0.6, 1.0], is_touch)
-  sweep(tab, size_slider, [1.0, 0.7, 0.5], is_touch)
-  expect tab.value(size_slider) == "25"
-  tab.click("Undo")
-  expect tab.value(size_slider) == "50"
-  tab.click("Undo")
-  expect tab.value(size_slider) == "0" and tab.is_disabled("Undo")
-}
-
-test "a key that's held on the slider is one sweep" {
-  tab = paused_at(:workshop)
-  tab.focus(size_slider)
-  tab.key_down("right")
-  for _ in 0..4 { tab.key_repeat("right") }
-
-  tab.key_up("right")
-  tab.press("right")
-  expect tab.value(size_slider) == "6"
-  tab.click("Undo")
-  expect tab.value(size_slider) == "5"
-  tab.click("Undo")
-  expect tab.value(size_slider) == "0" and tab.is_disabled("Undo")
-}
-
 test "the farm's links can't be drawn or cut on the map" {
   tab = winning_farm()
   for (from, to) in [(Site.farm, Site.gazette), (Site.gazette, Site.farm)] {

@@ -1,8 +1,7 @@
 import test_tabs { css, open_tab }
-import ./agreement
 import ./chapters { Chapter }
 import ./readings { numbers, points, receipt }
-import ./steps { paused_at, toggle_trust, with_farm }
+import ./steps { paused_at }
 
 with test_tabs
 
@@ -38,29 +37,4 @@ test "on a phone, tapping a page turns to its contributions" {
   expect not tab.bounding_box(css(".sum")).overlaps(tab.bounding_box(css(".total")))
   tab.tap("Map")
   expect tab.is_visible("Cat Blog on the map")
-}
-
-test "whatever the reader does, the figures add up and agree, and only a settled web is ranked" {
-  set_time_limit(240s)
-  tab = paused_at(each(:circle, :workshop))
-  always(
-    () => {
-      agreement.expect_agreement(tab)
-      true
-    },
-    () => tab.run_random_steps(40),
-  )
-}
-
-test "they add up and agree from a web with a farm and trust, too" {
-  set_time_limit(240s)
-  tab = with_farm(:coupons, 50, has_links_back: true)
-  toggle_trust(tab, [:museum])
-  always(
-    () => {
-      agreement.expect_agreement(tab)
-      true
-    },
-    () => tab.run_random_steps(40),
-  )
 }
