@@ -1,9 +1,11 @@
 // The marks that show who gained by the last change, and who paid.
 import test_tabs { BrowserTab, css, wait }
-import ./readings { gains, has_no_marks, marked_rows, marks_caption, points_and_marks }
+import ./readings {
+  farm_settings, gains, has_no_marks, marked_rows, marks_caption, numbers, points_and_marks,
+}
 import ./steps {
   go_to, hold_wire, jump_slider, paused_at, settle, size_slider, toggle_link, toggle_trust,
-  winning_farm, with_link,
+  winning_farm, with_farm, with_link,
 }
 import ./web { Site }
 
@@ -55,6 +57,31 @@ test "another chapter and spreading the crowd out aren't changes, and Undo is" {
     "Tide Table 82 +16 ▲1", "Museum 59 +12 ▲1", "Brass Band 55 +10 ▲1", "Ferry 55 +10 ▲1",
     "Bakery 48 +6 ▲1", "Forum 38 +6 ▲1", "Bait Shop 28 +3 ▲1", "Cat Blog 23 −68 ▼8",
   ]
+}
+
+test "the marks count a change to the jumps, which Undo passes over" {
+  set_time_limit(120s)
+  tab = with_farm(:tavern, 20)
+  tab.type(css(jump_slider), "40")
+  settle(tab)
+  expect (points_and_marks(tab, :tavern), points_and_marks(tab, :farm)) == ("230 +17", "250 +156")
+  tab.click("Undo")
+  settle(tab)
+  expect farm_settings(tab) == ("tavern", "0", false) and tab.value(css(jump_slider)) == "40"
+  expect points_and_marks(tab, :tavern) == "119 −111 ▼2"
+  expect tab.texts(css(".farm-loss")) == ["The Link Farm was removed, and lost 250 points."]
+}
+
+test "the other chapters' sliders change neither the reader's jumps nor their marks" {
+  set_time_limit(120s)
+  tab = with_link(:museum, :ferry)
+  go_to(tab, :jump)
+  tab.type(css(".current input"), "80")
+  go_to(tab, :farm)
+  tab.type(css(".current input"), "40")
+  expect numbers(tab, ".pan b") == [120, 54]
+  go_to(tab, :workshop)
+  expect tab.value(css(jump_slider)) == "15" and points_and_marks(tab, :ferry) == "73 +18 ▲1"
 }
 
 test "a change is measured from a final result that the reader didn't wait for" {

@@ -1,6 +1,9 @@
 import test_tabs { BrowserTab, css }
 import ./geometry
-import ./readings { farm_settings, listed_sites, numbers, points, receipt }
+import ./readings {
+  farm_settings, has_no_marks, listed_sites, marked_rows, numbers, points, points_and_marks,
+  receipt,
+}
 import ./steps {
   go_to, hold_wire, jump_slider, links_back, paused_at, press_on_map, settle, size_slider, sweep,
   toggle_link, toggle_score, toggle_trust, winning_farm, with_farm,
@@ -97,6 +100,24 @@ test "Undo takes back one change at a time, and leaves the chance of a jump alon
   }
 
   expect tab.is_disabled("Undo") and tab.value(css(jump_slider)) == "40"
+}
+
+test "the reader's farm is a field with lanes, and the other chapter's is still a fan" {
+  set_time_limit(120s)
+  tab = with_farm(:tavern, 20, has_links_back: true)
+  settle(tab)
+  expect worth(tab).starts_with("The farm is worth 202 points.")
+  parts = [".field", ".site-farm .disc", ".lane", ".strand"]
+  expect parts.map(part => tab.count(css(part))) == [1, 20, 2, 0]
+  expect points_and_marks(tab, :tavern) == "351 +138"
+  left = marked_rows(tab)
+
+  go_to(tab, :farm)
+  settle(tab)
+  expect parts.map(part => tab.count(css(part))) == [0, 12, 0, 12]
+  expect row(tab, :farm) == "Link Farm 75" and has_no_marks(tab)
+  go_to(tab, :workshop)
+  expect parts.map(part => tab.count(css(part))) == [1, 20, 2, 0] and marked_rows(tab) == left
 }
 
 test "the farm's links can't be drawn or cut on the map" {

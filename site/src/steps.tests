@@ -107,6 +107,11 @@ pub fn point_along(tab: BrowserTab, slider: Str, fraction: F64) {
   tab.point_at(slider, x, y)
 }
 
+pub fn slide_finger(tab: BrowserTab, slider: Str, fraction: F64) {
+  (x, y) = thumb_at(tab, slider, fraction)
+  tab.finger_move(slider, x, y)
+}
+
 // Drags a slider's thumb through these fractions of its length, and doesn't let go.
 pub fn hold_thumb(tab: BrowserTab, slider: Str, stops: [F64], is_touch: Bool = false) {
   for i, stop in stops {

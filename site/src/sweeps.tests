@@ -5,8 +5,8 @@ import ./experiment { Experiment }
 import ./saltby
 import ./readings { has_no_marks, marked_rows, marks_caption, points_and_marks }
 import ./steps {
-  hold_thumb, jump_slider, paused_at, point_along, settle, size_slider, sweep, toggle_link,
-  with_owner,
+  hold_thumb, jump_slider, paused_at, point_along, settle, size_slider, slide_finger, sweep,
+  toggle_link, with_owner,
 }
 import ./web { Farm, Site, Web }
 import ./wording
@@ -194,6 +194,78 @@ test "nor does a key that's still held on the other slider" {
   point_along(tab, size_slider, 0.24)
   tab.pointer_up()
   expect_one_sweep_to_twelve(tab)
+}
+
+test "Undo follows a sweep while it's held, and is left as it was by one that comes back" {
+  tab = paused_at(:workshop)
+  expect tab.is_disabled("Undo")
+  tab.focus(size_slider)
+  tab.key_down("right")
+  for _ in 1..5 { tab.key_repeat("right") }
+
+  expect tab.value(size_slider) == "5" and tab.is_enabled("Undo")
+  tab.key_down("left")
+  tab.key_up("right")
+  for _ in 1..5 { tab.key_repeat("left") }
+
+  expect tab.value(size_slider) == "0" and tab.is_disabled("Undo")
+  tab.key_up("left")
+  settle(tab)
+  expect tab.is_disabled("Undo") and has_no_marks(tab)
+}
+
+test "Tab ends a sweep, and the rest of the drag is another" {
+  tab = paused_at(:workshop)
+  tab.focus(size_slider)
+  hold_thumb(tab, size_slider, [0.0, 0.6])
+  tab.press("tab")
+  point_along(tab, size_slider, 0.24)
+  tab.pointer_up()
+  settle(tab)
+  expect (points_and_marks(tab, :coupons), points_and_marks(tab, :farm)) == ("149 −11", "75 −32")
+  for size in ["30", "0"] {
+    tab.click("Undo")
+    expect tab.value(size_slider) == size
+  }
+}
+
+// A finger doesn't take the focus, so a key can be held on the other slider all the while.
+test "a sweep of the jumps in the middle of the farm's starts the marks afresh, but not Undo's step" {
+  set_time_limit(120s)
+  tab = with_owner(:cat)
+  tab.focus(size_slider)
+  tab.key_down("right")
+  for _ in 1..6 { tab.key_repeat("right") }
+
+  hold_thumb(tab, css(jump_slider), [0.15, 0.5, 0.15], is_touch: true)
+  tab.finger_up()
+  for _ in 6..12 { tab.key_repeat("right") }
+
+  tab.key_up("right")
+  settle(tab)
+  expect tab.value(size_slider) == "12" and points_and_marks(tab, :farm) == "75 +25"
+  tab.click("Undo")
+  expect tab.value(size_slider) == "0"
+}
+
+test "a change in the middle of the farm's sweep ends it, so letting go then ends no other" {
+  set_time_limit(120s)
+  tab = paused_at(:workshop)
+  tab.focus(size_slider)
+  tab.key_down("right")
+  tab.fire_event("Restore Saltby", "click")
+  hold_thumb(tab, css(jump_slider), [0.15, 0.8], is_touch: true)
+  tab.key_up("right")
+  slide_finger(tab, css(jump_slider), 0.5)
+  tab.finger_up()
+  settle(tab)
+  expect jump_rows(tab) == half_jumps_rows
+  for size in ["1", "0"] {
+    tab.click("Undo")
+    expect tab.value(size_slider) == size
+  }
+
+  expect tab.is_disabled("Undo")
 }
 
 const pointer = "the pointer"

@@ -42,6 +42,33 @@ test "in a small, wide window, the essay can be read, and the workshop used" {
   tab.hover(css(".score-cat .points"))
 }
 
+// Where the stage is, and what it shows besides the map.
+fn arrangement(tab: BrowserTab) -> Text {
+  if tab.is_visible(css(".turns")) { return "turns" }
+
+  place = if cover(tab) is none { "beside" } else { "on top" }
+  parts =
+    ["switcher", "panel", "history", "contents"].filter(part => tab.is_visible(css(".{part}")))
+  "{place}: {parts.join(", ")}"
+}
+
+test "each window has its layout" {
+  set_time_limit(120s)
+  tab = paused_at(:workshop)
+  layouts: List<(Text, List<(Int, Int)>)> = [
+    ("turns", [(567, 479), (900, 279)]),
+    ("on top: switcher", [(567, 480), (1099, 1300)]),
+    ("beside: switcher", [(568, 479), (900, 280), (1099, 800), (1100, 383)]),
+    ("beside: panel, history, contents", [(1100, 384), (1100, 1300)]),
+  ]
+  for (layout, sizes) in layouts {
+    for (width, height) in sizes {
+      tab.resize(width, height)
+      expect arrangement(tab) == layout and tab.is_visible(css(".map")) == (layout != "turns")
+    }
+  }
+}
+
 // The corners of the promise, and both sides of each change of layout.
 const widths: List<Int> = [320, 480, 567, 568, 1099, 1100, 2560]
 const heights: List<Int> = [240, 279, 280, 383, 384, 479, 480, 1300]

@@ -1,9 +1,9 @@
 import test_tabs { BrowserTab, css }
 import ./geometry { bowed, center, label_offset }
-import ./readings { numbers, points, receipt }
+import ./readings { numbers, points, points_and_marks, receipt }
 import ./steps {
-  drawing, go_to, hold_wire, jump_slider, paused_at, pick_link, point_on_map, press_on_map,
-  toggle_link,
+  drawing, go_to, hold_wire, jump_slider, paused_at, pick_link, point_on_map, press_on_map, settle,
+  toggle_link, toggle_trust,
 }
 import ./web { Site, town }
 
@@ -14,6 +14,8 @@ fn click_arrow(tab: BrowserTab, from: Site, to: Site) {
 }
 
 fn arrows(tab: BrowserTab) -> Int { tab.count(css(".arrow")) }
+
+fn notice(tab: BrowserTab) -> Text { tab.texts(css(".notice"))[0] }
 
 test "dragging adds a link once, and opens the score that it feeds" {
   tab = paused_at(:workshop)
@@ -178,4 +180,30 @@ test "a control that's used before its chapter has the stage takes the stage" {
   expect tab.texts(css(".current h2")) == ["One against a dozen"]
   tab.click("Add this link")
   expect arrows(tab) == 23 and tab.count(css(".site-farm")) == 0
+}
+
+test "README.md's example: a link from the Gazette lifts the Cat Blog to 91" {
+  tab = paused_at(:workshop)
+  toggle_link(tab, :gazette, :cat)
+  expect notice(tab) == "Added Gazette → Cat Blog. The Cat Blog will settle at 91, instead of 23."
+  settle(tab)
+  expect points_and_marks(tab, :cat) == "91 +68 ▲8"
+  expect receipt(tab)
+    == ["Gazette 1 of its 3 links 69", "Random jumps 13", "Forum 1 of its 3 links 9"]
+}
+
+test "the notice speaks of the last change, or else invites one" {
+  tab = paused_at(:workshop)
+  toggle_link(tab, :museum, :ferry)
+  expect notice(tab) == "Added Museum → Ferry. The Ferry will settle at 73, instead of 55."
+  toggle_trust(tab, [:museum])
+  expect notice(tab) == "Change a link, and see what it’s worth."
+  tab.click("Restore Saltby")
+  expect notice(tab) == "Saltby is as it was, with no farm and no trust."
+  tab.click("Undo")
+  tab.click("One click")
+  expect notice(tab) == "Your last change is undone."
+  settle(tab)
+  expect notice(tab) == "Change a link, and see what it’s worth."
+  expect points_and_marks(tab, :museum) == "182 +123 ▲5"
 }
