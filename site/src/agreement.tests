@@ -1,13 +1,13 @@
 // The list, the map, the receipt, the status line and the closing table all tell one story.
 import test_tabs { BrowserTab, css }
-import ./chapters
-import ./experiment { Experiment }
-import ./saltby
-import ./readings { gains, numbers, points, receipt }
-import ./steps {
+import ./content/chapters
+import ./rules/experiment { Experiment }
+import ./rules/saltby
+import ./rules/web { Farm, FarmSize, Link, Site, TownSite, Web }
+import ./testing/readings { gains, numbers, points, receipt }
+import ./testing/steps {
   go_to, jump_slider, links_back, paused_at, size_slider, toggle_link, toggle_trust, with_farm,
 }
-import ./web { Farm, FarmSize, Link, Site, TownSite, Web }
 
 with test_tabs
 

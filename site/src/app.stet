@@ -1,12 +1,12 @@
 import widgets/tooltips { Tooltips }
-import ./closing { Closing }
-import ./farm
-import ./opening
-import ./stage { Stage }
-import ./traps
-import ./turns { Turns }
-import ./wiring
-import ./workshop { Workshop }
+import ./map/wiring
+import ./prose/closing { Closing }
+import ./prose/farm
+import ./prose/opening
+import ./prose/traps
+import ./prose/workshop { Workshop }
+import ./stage/stage { Stage }
+import ./window/turns { Turns }
 
 view Page() {
   <main class.stage-up={turns.is_stage_up} on.keydown.escape={wiring.cancel()}>

@@ -1,6 +1,6 @@
 import test_tabs { css, open_tab, wait }
-import ./readings { numbers, paint_at, points, receipt }
-import ./steps { go_to, paused_at, toggle_score }
+import ./testing/readings { numbers, paint_at, points, receipt }
+import ./testing/steps { go_to, paused_at, toggle_score }
 
 with test_tabs
 

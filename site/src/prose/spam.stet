@@ -1,0 +1,89 @@
+// The part of the workshop in which the reader builds a link farm, and then beats it.
+import icons { Icon }
+import ../content/portraits
+import ../content/wording
+import ../rules/web { Farm, largest_farm, town }
+import ../state/essay
+import ./slider { Slider }
+
+live farm = essay.own_web.farm
+
+pub view Farming() {
+  <h3>"Build a link farm"</h3>
+  <p>
+    "The Coupon Hut’s farm lost because it let its readers go. A better spammer closes the circle. "
+    "If the owner " <b>"links back"</b> " to every page of its farm, then every jumper that the "
+    "farm catches goes round and round, and is counted on each lap. Try it for the Cat Blog."
+  </p>
+  <div class="aside settings">
+    <label class="owner">
+      "Farm’s owner"
+      <select value={@farm.owner} on.change={essay.set_farm(Farm { ..@farm, owner: value })}>
+        for site in town { <option value={site.name}>{site.title}</option> }
+      </select>
+    </label>
+    <SizeSlider/>
+    <label>
+      <input
+        type="checkbox"
+        role="switch"
+        checked={@farm.has_links_back}
+        on.change={essay.set_farm(Farm { ..@farm, has_links_back: checked })}
+      />
+      "The owner links back"
+    </label>
+    <p class="effect worth" role="status">
+      if essay.own_web.has_farm() {
+        {wording.farm_worth(essay.own_run)}
+      } else {
+        "There’s no farm. Give it some pages."
+      }
+    </p>
+  </div>
+}
+
+view SizeSlider() {
+  <label class="slider">
+    <span>"Pages in the farm " <strong>"{@farm.size}"</strong></span>
+    <Slider
+      aria-label="Pages in the farm"
+      min="0"
+      max={largest_farm}
+      value={@farm.size}
+      on.input={essay.sweep_farm_to(value)}
+      on.let_go={essay.end_sweep()}
+    />
+  </label>
+}
+
+pub view Trusting() {
+  <h3>"Then beat it"</h3>
+  <p>
+    "Farms feed on jumps, so search engines starve them. They pick a few pages to " <b>"trust"</b>
+    ", and send every jump there. Everyone else has to earn their readers by links, and a farm "
+    "that nothing links to gets nobody at all."
+  </p>
+  <p>
+    "Links back still hold on to the readers that the owner earns, so trust can’t starve that "
+    "kind of farm outright. And choose with care. Trust the owner, and you feed its farm yourself."
+  </p>
+  <div class="aside settings">
+    <fieldset>
+      <legend><Icon name={portraits.trust_mark}/> "Trusted pages"</legend>
+      <div class="pages">
+        for site in town {
+          <label>
+            <input
+              type="checkbox"
+              aria-label="Trust the {site.title}"
+              checked={essay.own_web.trusts(site)}
+              on.change={essay.toggle_trust(site)}
+            />
+            {site.title}
+          </label>
+        }
+      </div>
+    </fieldset>
+    <p class="effect landing" role="status">{wording.effect_of_trust(essay.own_web)}</p>
+  </div>
+}

@@ -1,0 +1,20 @@
+// The twelve pages, as they're listed before any has a score.
+import icons { Icon }
+import ../content/portraits
+import ../rules/web { town }
+import ../state/essay
+
+pub view Directory() {
+  <h2>"The twelve pages" <span>"Links in"</span></h2>
+  <ul class="directory">
+    for site in town {
+      <li>
+        <button class="plain" aria-pressed={essay.guess == site} on.click={essay.choose(site)}>
+          <Icon name={portraits.icon(site)}/>
+          <span><strong>{site.title}</strong><small>{portraits.blurb(site)}</small></span>
+          <span class="links-in">"{essay.run.web.sources(site).size}"</span>
+        </button>
+      </li>
+    }
+  </ul>
+}

@@ -1,0 +1,45 @@
+// In a window that's too small to share, the essay and the stage take turns.
+import page
+import ../state/essay { Pane }
+
+// Whether the stage lies over the essay. The styles decide which windows are that small.
+pub var is_stage_up = false
+
+// The bar of buttons, if this window has it.
+pub fn bar() -> page.Rect? {
+  if page.rect(".turns") is some(box) and box.height > 0.0 { box } else { none }
+}
+
+pub fn raise_stage() { @is_stage_up = bar() is not none }
+
+pub fn lower_stage() { @is_stage_up = false }
+
+task lower_once_there_is_room {
+  run while @is_stage_up
+
+  while bar() is not none { await Window.wait_for(["resize"]) }
+
+  lower_stage()
+}
+
+pub view Turns() {
+  <div class="turns dark">
+    <div class="segmented" role="group" aria-label="Show">
+      <button class="small" aria-pressed={not @is_stage_up} on.click={lower_stage()}>
+        "Essay"
+      </button>
+      for pane in Pane.all {
+        <button
+          class="small"
+          aria-pressed={@is_stage_up and essay.pane == pane}
+          on.click={
+            essay.turn_to(pane)
+            raise_stage()
+          }
+        >
+          {pane.title}
+        </button>
+      }
+    </div>
+  </div>
+}

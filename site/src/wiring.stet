@@ -1,94 +1,0 @@
-// Following the pointer on the map, and drawing a new link by dragging across it.
-import ./essay
-import ./geometry { Point, center }
-import ./web { Link, Site, town }
-
-// A pointer may slip by this many of the screen's pixels, and still be clicking.
-const slip = 8.0
-
-// `tip` is none until the pointer has really moved, and has left the page that it went down on.
-data Drag { pointer: Int, from: Site, pressed_at: Point, tip: Point? = none }
-
-var drag: Drag? = none
-
-// Where the pointer last was. A click's own position won't do: it's rounded to a whole pixel, and a
-// phone moves it toward whatever it guesses was meant.
-pub var pointer_at: Point? = none
-
-// The browser follows a drag with a click on the page where it began, which mustn't count.
-var is_click_spent = false
-
-pub live is_allowed = essay.chapter == :workshop
-pub live target = if @drag is some(held) and held.tip is some(tip) { site_at(tip) } else { none }
-
-task drop_on_leaving {
-  restart on @is_allowed
-
-  cancel()
-}
-
-pub fn begin(from: Site, event: PointerEvent) {
-  if @drag is some(held) and held.pointer != event.id { return }
-
-  @is_click_spent = false
-  if @is_allowed and from != :farm and event.button == 0 {
-    @drag = Drag { pointer: event.id, from, pressed_at: on_screen(event) }
-  }
-}
-
-fn on_screen(event: PointerEvent) -> Point { Point { x: event.client_x, y: event.client_y } }
-
-// The event has to be the map's own, since its position is scaled by its element's width.
-fn on_map(event: PointerEvent) -> Point {
-  Point { x: event.x, y: event.y }.times(geometry.width / event.width)
-}
-
-pub fn pull(event: PointerEvent) {
-  tip = on_map(event)
-  @pointer_at = tip
-  held = @drag else return
-  is_near_start =
-    on_screen(event).minus(held.pressed_at).length() <= slip or site_at(tip) == held.from
-  if event.id != held.pointer or (held.tip is none and is_near_start) { return }
-
-  @drag = Drag { ..held, tip }
-  @is_click_spent = true
-}
-
-pub fn finish(event: PointerEvent) {
-  @pointer_at = on_map(event)
-  held = @drag else return
-  if event.id != held.pointer { return }
-
-  if @target is some(to) and to != held.from { essay.add_link(Link { from: held.from, to }) }
-  cancel()
-}
-
-pub fn cancel() { @drag = none }
-
-pub fn click(site: Site) {
-  if not @is_click_spent { essay.choose(site) }
-  @is_click_spent = false
-}
-
-pub fn cut(link: Link, event: PointerEvent) {
-  essay.toggle_link(link)
-
-  // A finger that has lifted doesn't point at the next arrow.
-  if event.touch { @pointer_at = none }
-}
-
-fn site_at(point: Point) -> Site? {
-  town.first_where(site => {
-    reach = max(geometry.crowd_radius(essay.shown_at(site)), geometry.reach)
-    point.minus(center(site)).length() <= reach
-  })
-}
-
-pub view LooseWire() {
-  held = @drag else return
-  tip = held.tip else return
-  end = @target.map(site => center(site)) else tip
-
-  <path class="wire" d={geometry.bowed(center(held.from), end).path()}/>
-}
