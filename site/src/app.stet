@@ -1,9 +1,9 @@
 import widgets/tooltips { Tooltips }
 import ./map/wiring
 import ./prose/closing { Closing }
-import ./prose/farm
 import ./prose/opening
 import ./prose/traps
+import ./prose/weighing { Weighing }
 import ./prose/workshop { Workshop }
 import ./stage/stage { Stage }
 import ./window/turns { Turns }
@@ -20,7 +20,7 @@ view Page() {
         <traps.DeadEnd/>
         <traps.Circle/>
         <traps.Jump/>
-        <farm.Weighing/>
+        <Weighing/>
         <Workshop/>
       </article>
       <Stage/>

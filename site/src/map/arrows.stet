@@ -135,7 +135,7 @@ view Lanes(owner: TownSite) {
   live by_field = min(45.0 / @there.end.minus(@there.start).length(), 0.5)
 
   // The lit lane is drawn last, so that the other doesn't cross its tag.
-  live senders: List<Site> = if essay.marked == :farm { [:farm, owner] } else { [owner, :farm] }
+  live senders: List<Site> = if essay.picked_out == :farm { [:farm, owner] } else { [owner, :farm] }
 
   for from in @senders key from.name {
     if from == :farm {
@@ -154,7 +154,7 @@ view Lane(from: Site, to: Site, curve: Curve, tag_at: F64) {
 
 // The lines from one site to another, which show what they carry while its score is open.
 view Flow(from: Site, to: Site, tag_at: Point, is_added: Bool = false, children: view()) {
-  live is_lit = essay.marked == to
+  live is_lit = essay.picked_out == to
 
   <g class="arrow from-{from.name} to-{to.name}" class.lit={@is_lit} class.added={is_added}>
     <title>{describe(from, to)}</title>

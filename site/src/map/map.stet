@@ -40,7 +40,7 @@ view Place(site: Site) {
     role="button"
     tabindex="0"
     aria-label="{site.title} on the map{if @is_trusted { ", trusted" } else { "" }}"
-    aria-pressed={essay.marked == site}
+    aria-pressed={essay.picked_out == site}
     on.pointerdown={wiring.begin(site, event)}
     on.pointermove={}
     on.click={wiring.click(site)}

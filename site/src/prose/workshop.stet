@@ -5,8 +5,8 @@ import ../rules/saltby
 import ../rules/web { Link, Site, town }
 import ../state/essay
 import ../window/scrolling { Passage }
+import ./farm_and_trust { Farming, Trusting }
 import ./jump_slider { JumpSlider }
-import ./spam
 
 pub view Workshop() {
   <Passage chapter={:workshop}>
@@ -33,8 +33,8 @@ pub view Workshop() {
         </button>
       </div>
     </div>
-    <spam.Farming/>
-    <spam.Trusting/>
+    <Farming/>
+    <Trusting/>
     <Challenges/>
   </Passage>
 }

@@ -14,10 +14,10 @@ pub view Scoreboard() {
 
   task reveal_open_score {
     run while essay.pane == :list
-    restart on essay.opened, turns.is_stage_up
+    restart on essay.open_score, turns.is_stage_up
 
     await next_draw()
-    if essay.opened is some(site) { Window.scroll_into_view("row-{site.name}") }
+    if essay.open_score is some(site) { Window.scroll_into_view("row-{site.name}") }
   }
 
   <h2>
@@ -49,7 +49,7 @@ pub view Scoreboard() {
 fn percent(points: Int, scale: Int) -> F64 { 100.0 * F64(min(points, scale)) / F64(scale) }
 
 view Row(score: Score, scale: Int) {
-  live is_open = essay.opened == score.site
+  live is_open = essay.open_score == score.site
 
   <li id="row-{score.site.name}" class="score score-{score.site.name}" class.open={@is_open}>
     <button

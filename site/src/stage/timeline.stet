@@ -15,7 +15,7 @@ pub view Timeline() {
     <figcaption>"Each page’s score, click by click, from 0 to {@top}"</figcaption>
     <svg viewBox="0 0 {width} {height}" preserveAspectRatio="none" aria-hidden="true">
       for site in essay.run.web.sites() {
-        <path class="course-{site.name}" class.marked={essay.opened == site} d={course(site)}/>
+        <path class="course-{site.name}" class.marked={essay.open_score == site} d={course(site)}/>
       }
     </svg>
   </figure>

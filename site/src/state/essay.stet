@@ -30,7 +30,7 @@ pub var guess: Site? = none
 pub var is_answer_out = false
 
 // The page whose score is open.
-pub var opened: Site? = none
+pub var open_score: Site? = none
 
 pub var dots = Swarm(Random.below(1_000_000))
 
@@ -64,7 +64,9 @@ pub live can_undo =
   @edits.can_undo() or (@sweep_start is some(before) and before.farm != @own_web.farm)
 
 pub live scores = @run.scores()
-pub live marked = if @chapter.has_crowd { @opened } else { @guess }
+
+// The page that stands out on the map.
+pub live picked_out = if @chapter.has_crowd { @open_score } else { @guess }
 
 // Only the workshop's final ranking is compared with what came before.
 pub live compared_with = if @chapter == :workshop and @run.status == :settled {
@@ -101,15 +103,15 @@ pub fn enter(next: Chapter) {
 
   @chapter = next
   @pane = :map
-  @opened = chapters.subject(next)
+  @open_score = chapters.subject(next)
   show(if next == :workshop { @own_run } else { next.opening() })
 }
 
 // Picking a page makes a guess, until there are scores to open.
 pub fn choose(site: Site) {
   if @chapter.has_crowd {
-    @opened = if @opened == site { none } else { site }
-    if @opened is not none { @pane = :list }
+    @open_score = if @open_score == site { none } else { site }
+    if @open_score is not none { @pane = :list }
   } else if not @is_answer_out {
     @guess = site
   }
@@ -158,7 +160,7 @@ pub fn toggle_link(link: Link) {
   enter(:workshop)
   before = @run.skipped_ahead()
   edit_web(@own_web.toggled(link))
-  @opened = link.to
+  @open_score = link.to
   @pane = :map
   @notice = wording.effect_of(link, before, @run.skipped_ahead())
 }
@@ -208,7 +210,7 @@ fn edit_web(changed: Web) {
 fn rewire(changed: Web) {
   @dots.carry_over(@run.web, changed)
   put_on_stage(@run.rewired(changed))
-  if @opened == :farm and not changed.has_farm() { @opened = none }
+  if @open_score == :farm and not changed.has_farm() { @open_score = none }
   @notice = invitation
   @dots.click(changed)
   take_note()

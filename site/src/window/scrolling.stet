@@ -16,7 +16,7 @@ task follow_reader {
   var size = layout_size(), position: F64? = none
   loop {
     if layout_size() != size {
-      if @place is some(marked) { marked.restore() }
+      if @place is some(place) { place.restore() }
     } else if position != window.scroll_y {
       essay.enter(chapter_in_view())
       @place = Bookmark(essay.chapter)

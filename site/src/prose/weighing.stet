@@ -1,4 +1,4 @@
-// The chapter that weighs one good link against a dozen poor ones, and the farm on the map.
+// The chapter that weighs one good link against a dozen poor ones.
 import ../content/chapters { Chapter }
 import ../state/essay
 import ../window/scrolling { Passage }

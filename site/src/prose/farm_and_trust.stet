@@ -1,4 +1,4 @@
-// The part of the workshop in which the reader builds a link farm, and then beats it.
+// The workshop's controls for building a link farm, and for trusting pages to beat it.
 import icons { Icon }
 import ../content/portraits
 import ../content/wording
