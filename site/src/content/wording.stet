@@ -1,4 +1,5 @@
 // The sentences that depend on how an experiment is going.
+import ../rules/changes { Change }
 import ../rules/experiment { Experiment, Status, Swing }
 import ../rules/marks { Mark }
 import ../rules/scores { Source }
@@ -71,8 +72,20 @@ pub fn why_nothing_arrives(on: Web) -> Str {
   }
 }
 
+pub const invitation = "Change a link, and see what it’s worth."
+
+// The line beside Undo. The farm and trust have lines of their own.
+pub fn notice_of(change: Change, before: Experiment, after: Experiment) -> Text {
+  match change {
+    :toggle_link(link) => effect_of(link, before.skipped_ahead(), after.skipped_ahead())
+    :restore => "Saltby is as it was, with no farm and no trust."
+    :undo => "Your last change is undone."
+    :set_farm(_) | :toggle_trust(_) | :slide_size(_) | :slide_jumps(_) => invitation
+  }
+}
+
 // What adding or cutting a link does to the page that it points to, in the long run.
-pub fn effect_of(link: Link, before: Experiment, after: Experiment) -> Text {
+fn effect_of(link: Link, before: Experiment, after: Experiment) -> Text {
   verb = if after.web.links.has(link) { "Added" } else { "Cut" }
   done = "{verb} {link.from.title} → {link.to.title}."
   if after.status != :settled { return "{done} The shares will keep oscillating." }

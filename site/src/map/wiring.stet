@@ -72,7 +72,7 @@ pub fn click(site: Site) {
 }
 
 pub fn cut(link: Link, event: PointerEvent) {
-  essay.toggle_link(link)
+  essay.change_web(:toggle_link(link))
 
   // A finger that has lifted doesn't point at the next arrow.
   if event.touch { @pointer_at = none }

@@ -18,7 +18,10 @@ pub view Farming() {
   <div class="aside settings">
     <label class="owner">
       "Farm’s owner"
-      <select value={@farm.owner} on.change={essay.set_farm(Farm { ..@farm, owner: value })}>
+      <select
+        value={@farm.owner}
+        on.change={essay.change_web(:set_farm(Farm { ..@farm, owner: value }))}
+      >
         for site in town { <option value={site.name}>{site.title}</option> }
       </select>
     </label>
@@ -28,7 +31,7 @@ pub view Farming() {
         type="checkbox"
         role="switch"
         checked={@farm.has_links_back}
-        on.change={essay.set_farm(Farm { ..@farm, has_links_back: checked })}
+        on.change={essay.change_web(:set_farm(Farm { ..@farm, has_links_back: checked }))}
       />
       "The owner links back"
     </label>
@@ -50,8 +53,8 @@ view SizeSlider() {
       min="0"
       max={largest_farm}
       value={@farm.size}
-      on.input={essay.sweep_farm_to(value)}
-      on.let_go={essay.end_sweep()}
+      on.input={essay.change_web(:slide_size(value))}
+      on.let_go={essay.end_sweep(:size)}
     />
   </label>
 }
@@ -77,7 +80,7 @@ pub view Trusting() {
               type="checkbox"
               aria-label="Trust the {site.title}"
               checked={essay.own_web.trusts(site)}
-              on.change={essay.toggle_trust(site)}
+              on.change={essay.change_web(:toggle_trust(site))}
             />
             {site.title}
           </label>

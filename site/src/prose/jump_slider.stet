@@ -15,7 +15,7 @@ pub view JumpSlider(chapter: Chapter, most: Percent = 100) {
       max={most}
       value={@percent}
       on.input={essay.set_jump_percent(chapter, value)}
-      on.let_go={essay.end_jump_sweep()}
+      on.let_go={essay.end_sweep(:jumps)}
     />
   </label>
 }

@@ -21,13 +21,13 @@ pub view Workshop() {
       <p class="notice" role="status">{essay.notice}</p>
       <JumpSlider chapter={:workshop}/>
       <div class="row">
-        <button class="small" disabled={not essay.can_undo} on.click={essay.undo_edit()}>
+        <button class="small" disabled={not essay.can_undo} on.click={essay.change_web(:undo)}>
           <Icon name={icons.undo_2}/> "Undo"
         </button>
         <button
           class="small"
           disabled={saltby.is_untouched(essay.own_web)}
-          on.click={essay.restore_saltby()}
+          on.click={essay.change_web(:restore)}
         >
           "Restore Saltby"
         </button>
@@ -60,7 +60,11 @@ view LinkPicker() {
 
   <form
     class="picker"
-    on.submit={if @from != @to { essay.toggle_link(Link { from: @from, to: @to }) }}
+    on.submit={
+      if @from != @to {
+        essay.change_web(:toggle_link(Link { from: @from, to: @to }))
+      }
+    }
   >
     <PageSelect label="Link from" chosen={edit @from}/>
     <Icon name={icons.arrow_right}/>

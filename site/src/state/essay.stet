@@ -1,19 +1,17 @@
 // What the reader has done so far, and what's on the stage.
-import extra/undo
 import ../content/chapters { Chapter }
 import ../content/wording
 import ../map/geometry { FarmLayout }
-import ../rules/baseline { Baseline }
 import ../rules/challenges { Challenge }
+import ../rules/changes { Change, ChangeLog, Slider }
 import ../rules/experiment { Experiment }
 import ../rules/marks
 import ../rules/saltby
-import ../rules/web { Farm, FarmSize, Link, Percent, Site, TownSite, Web }
+import ../rules/web { Link, Percent, Site, Web }
 import ./swarm { Swarm }
 
 const first_stop = Site.cat
 const trail_length = 5
-const invitation = "Change a link, and see what it’s worth."
 
 // A small screen shows one of these at a time.
 pub table Pane | title: Str {
@@ -46,22 +44,15 @@ var example = Chapter.guess.opening()
 // The reader's own waits while other chapters have the stage. Its crowd is kept with its web, since
 // the outcome can depend on both.
 pub var own_run = Chapter.workshop.opening()
-var edits = undo.History<Web>.new()
+var log = ChangeLog()
 
-// The reader's web as it was when the sweep of the farm's slider that's under way began.
-var sweep_start: Web? = none
-
-// Unlike Undo, the marks count a change to the chance of a jump.
-var baseline = Baseline()
-
-pub var notice: Text = invitation
+pub var notice: Text = wording.invitation
 pub var solved = Set<Challenge>()
 
 pub live run = if @chapter == :workshop { @own_run } else { @example }
 pub live own_web = @own_run.web
 
-pub live can_undo =
-  @edits.can_undo() or (@sweep_start is some(before) and before.farm != @own_web.farm)
+pub live can_undo = @log.can_undo(@own_web)
 
 pub live scores = @run.scores()
 
@@ -70,7 +61,7 @@ pub live picked_out = if @chapter.has_crowd { @open_score } else { @guess }
 
 // Only the workshop's final ranking is compared with what came before.
 pub live compared_with = if @chapter == :workshop and @run.status == :settled {
-  @baseline.before(@own_web)
+  @log.before(@own_web)
 } else {
   none
 }
@@ -141,77 +132,37 @@ pub fn jump_percent_in(place: Chapter) -> Percent {
 
 // A chapter's controls can be in reach before it has scrolled onto the stage.
 pub fn set_jump_percent(place: Chapter, jump_percent: Percent) {
-  enter(place)
-  if place == :workshop { @baseline.note_slide(@own_run) }
-  rewire(Web { ..@run.web, jump_percent })
+  if place == :workshop {
+    change_web(:slide_jumps(jump_percent))
+  } else {
+    enter(place)
+    rewire(Web { ..@run.web, jump_percent })
+  }
 }
-
-pub fn end_jump_sweep() { @baseline.end_sweep(@own_web) }
 
 pub fn add_link(link: Link) {
   if @own_web.links.has(link) {
     @notice = "The {link.from.title} already links to the {link.to.title}."
   } else {
-    toggle_link(link)
+    change_web(:toggle_link(link))
   }
 }
 
-pub fn toggle_link(link: Link) {
+// Every change to the reader's web comes through here.
+pub fn change_web(change: Change) {
   enter(:workshop)
-  before = @run.skipped_ahead()
-  edit_web(@own_web.toggled(link))
-  @open_score = link.to
-  @pane = :map
-  @notice = wording.effect_of(link, before, @run.skipped_ahead())
+  before = copy @own_run
+  rewire(@log.apply(change, before))
+  @notice = wording.notice_of(change, before, @own_run)
+  if change is :toggle_link(link) { (@open_score, @pane) = (link.to, :map) }
 }
 
-pub fn set_farm(farm: Farm) { edit_web(Web { ..@own_web, farm }) }
-
-pub fn toggle_trust(site: TownSite) { edit_web(@own_web.trust_toggled(site)) }
-
-// The web follows the slider all the way, but Undo only hears of it when the sweep ends.
-pub fn sweep_farm_to(size: FarmSize) {
-  enter(:workshop)
-  if @sweep_start is none { @sweep_start = @own_web }
-  @baseline.note_slide(@own_run)
-  rewire(Web { ..@own_web, farm: Farm { ..@own_web.farm, size } })
-}
-
-pub fn end_sweep() {
-  before = @sweep_start.take() else return
-  @baseline.end_sweep(@own_web)
-  if before.farm != @own_web.farm { @edits.record(before) }
-}
-
-pub fn undo_edit() {
-  enter(:workshop)
-  end_sweep()
-  @baseline.note_change(@own_run)
-  var earlier = copy @own_web
-  @edits.undo(edit earlier)
-  rewire(Web { ..earlier, jump_percent: @own_web.jump_percent })
-  @notice = "Your last change is undone."
-}
-
-pub fn restore_saltby() {
-  edit_web(Web { ..saltby.plain, jump_percent: @own_web.jump_percent })
-  @notice = "Saltby is as it was, with no farm and no trust."
-}
-
-// Makes a change that Undo can take back.
-fn edit_web(changed: Web) {
-  enter(:workshop)
-  end_sweep()
-  @edits.record(@own_web)
-  @baseline.note_change(@own_run)
-  rewire(changed)
-}
+pub fn end_sweep(slider: Slider) { @log.end_sweep(slider, @own_web) }
 
 fn rewire(changed: Web) {
   @dots.carry_over(@run.web, changed)
   put_on_stage(@run.rewired(changed))
   if @open_score == :farm and not changed.has_farm() { @open_score = none }
-  @notice = invitation
   @dots.click(changed)
   take_note()
 }
@@ -232,7 +183,7 @@ fn click() {
 
 fn show(take next: Experiment) {
   put_on_stage(next)
-  @notice = invitation
+  @notice = wording.invitation
   match @chapter {
     :guess => @dots.dismiss()
     :walk => {
