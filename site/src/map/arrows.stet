@@ -2,17 +2,18 @@
 import ../rules/saltby
 import ../rules/web { Link, Site, TownSite }
 import ../state/essay
+import ../state/onstage
 import ./geometry { Curve, Point, bowed, center }
 import ./wiring
 
 live aimed_at = if wiring.is_allowed and wiring.pointer_at is some(point) {
-  nearest_link(point, essay.run.web.links, @lanes)
+  nearest_link(point, onstage.run.web.links, @lanes)
 } else {
   none
 }
 
-live lanes: List<Curve> = match essay.farm_layout {
-  :field(owner) if essay.run.web.has_link(owner, :farm) => [lane_there(owner), lane_back(owner)]
+live lanes: List<Curve> = match onstage.farm_layout {
+  :field(owner) if onstage.run.web.has_link(owner, :farm) => [lane_there(owner), lane_back(owner)]
   :field(owner) => [lane_there(owner)]
   :fan => []
 }
@@ -22,17 +23,17 @@ pub view Arrows() {
   <Arrowhead id="lit-arrowhead"/>
   <Arrowhead id="lane-arrowhead" size={20}/>
   for link in saltby.plain.links key name(link) {
-    if not essay.run.web.links.has(link) { <Severed link={link}/> }
+    if not onstage.run.web.links.has(link) { <Severed link={link}/> }
   }
-  if essay.farm_layout is :field(owner) { <Lanes owner={owner}/> }
-  for link in essay.run.web.links key name(link) { <Arrow link={link}/> }
-  if essay.farm_layout == :fan and essay.run.web.has_farm() { <Fan/> }
+  if onstage.farm_layout is :field(owner) { <Lanes owner={owner}/> }
+  for link in onstage.run.web.links key name(link) { <Arrow link={link}/> }
+  if onstage.farm_layout == :fan and onstage.run.web.has_farm() { <Fan/> }
   if wiring.is_allowed { <Cutters/> }
 }
 
 fn name(link: Link) -> Text { "{link.from.name} {link.to.name}" }
 
-fn edge_of(site: Site) -> F64 { geometry.crowd_radius(essay.shown_at(site)) + 3.0 }
+fn edge_of(site: Site) -> F64 { geometry.crowd_radius(onstage.shown_at(site)) + 3.0 }
 
 // An arrow runs between the edges of two crowds, and leaves room for its head.
 fn course(link: Link) -> Curve {
@@ -107,7 +108,7 @@ view Arrow(link: Link) {
 view Cutters() {
   <g class="cutters" class.ready={@aimed_at is not none}>
     if @aimed_at is some(link) { <title>{describe(link.from, link.to)}</title> }
-    for link in essay.run.web.links key name(link) {
+    for link in onstage.run.web.links key name(link) {
       <path
         class="cutter"
         role="presentation"
@@ -140,7 +141,7 @@ view Lanes(owner: TownSite) {
   for from in @senders key from.name {
     if from == :farm {
       <Lane from={from} to={owner} curve={@there} tag_at={@by_field}/>
-    } else if essay.run.web.has_link(from, :farm) {
+    } else if onstage.run.web.has_link(from, :farm) {
       <Lane from={from} to={:farm} curve={@back} tag_at={1.0 - @by_field}/>
     }
   }
@@ -169,7 +170,7 @@ view Flow(from: Site, to: Site, tag_at: Point, is_added: Bool = false, children:
 }
 
 fn carried(from: Site, to: Site) -> Int {
-  if essay.chapter.has_crowd { essay.scores.of(to).from(:link(from)) } else { 0 }
+  if essay.chapter.has_crowd { onstage.scores.of(to).from(:link(from)) } else { 0 }
 }
 
 fn thickness(from: Site, to: Site) -> F64 { 1.6 + F64(min(carried(from, to), 150)) / 50.0 }

@@ -2,6 +2,9 @@
 import browser
 import math { tau }
 import ../state/essay
+import ../state/onstage
+import ../state/pacing
+import ../state/wanderers
 import ./flight
 import ./geometry { Point }
 
@@ -26,9 +29,9 @@ fn animate(canvas: HTMLCanvasElement) {
   pen = canvas.get_context("2d") else return
   pen.scale(sharpness, sharpness)
   loop {
-    trip = essay.trips
+    trip = wanderers.trips
     await fly(pen, trip)
-    await until essay.trips != trip
+    await until wanderers.trips != trip
   }
 }
 
@@ -39,10 +42,10 @@ fn fly(pen: CanvasRenderingContext2D, trip: Int) {
     return
   }
 
-  duration = F64(essay.pace.ms())
+  duration = F64(pacing.pace.ms())
   began = await Window.next_frame()
   var elapsed = 0.0
-  while essay.trips == trip {
+  while wanderers.trips == trip {
     paint(pen, elapsed)
     if elapsed >= 1.0 { return }
     now = await Window.next_frame()
@@ -53,13 +56,13 @@ fn fly(pen: CanvasRenderingContext2D, trip: Int) {
 fn paint(pen: CanvasRenderingContext2D, elapsed: F64) {
   pen.clear_rect(0, 0, geometry.width, geometry.height)
   var readers = List<Point>(), jumpers = List<Point>()
-  for wanderer in essay.dots.wanderers {
-    at = flight.position(wanderer, elapsed, essay.farm_layout)
+  for wanderer in wanderers.dots.wanderers {
+    at = flight.position(wanderer, elapsed, onstage.farm_layout)
     is_in_air = 0.0 < flight.progress(wanderer, elapsed) < 1.0
     if wanderer.way == :jump and is_in_air { jumpers.push(at) } else { readers.push(at) }
   }
 
-  if essay.dots.wanderers.size == 1 {
+  if wanderers.dots.wanderers.size == 1 {
     fill_discs(pen, readers, 17.0, "{lantern}40")
     fill_discs(pen, readers, 9.0, lantern)
   } else {

@@ -3,6 +3,7 @@ import icons { Icon }
 import ../content/portraits
 import ../rules/web { FarmSize, Site }
 import ../state/essay
+import ../state/onstage
 import ./arrows { Arrows }
 import ./dots { Dots }
 import ./geometry { badge_radius, center, crowd_radius, field_size }
@@ -22,20 +23,20 @@ pub view WebMap() {
     >
       <Arrows/>
       <wiring.LooseWire/>
-      for site in essay.run.web.sites() { <Place site={site}/> }
+      for site in onstage.run.web.sites() { <Place site={site}/> }
     </svg>
   </div>
 }
 
 view Place(site: Site) {
-  live points = essay.shown_at(site)
-  live is_trusted = essay.run.web.trusts(site)
+  live points = onstage.shown_at(site)
+  live is_trusted = onstage.run.web.trusts(site)
   live label = geometry.label_offset(site, @points)
 
   <g
     class="site site-{site.name}"
     class.aimed-at={wiring.target == site}
-    class.dead-end={essay.run.web.is_dead_end(site)}
+    class.dead-end={onstage.run.web.is_dead_end(site)}
     transform="translate({center(site).written()})"
     role="button"
     tabindex="0"
@@ -47,9 +48,9 @@ view Place(site: Site) {
     on.keydown.enter={essay.choose(site)}
     on.keydown.space.prevent={essay.choose(site)}
   >
-    match (site, essay.farm_layout) {
+    match (site, onstage.farm_layout) {
       (:farm, :fan) => <FanPages/>
-      (:farm, :field(_)) => <Field size={essay.run.web.farm.size}/>
+      (:farm, :field(_)) => <Field size={onstage.run.web.farm.size}/>
       else => <Badge site={site} points={@points}/>
     }
     if @is_trusted { <TrustMark/> }

@@ -1,6 +1,8 @@
 // Following the pointer on the map, and drawing a new link by dragging across it.
 import ../rules/web { Link, Site, town }
 import ../state/essay
+import ../state/onstage
+import ../state/workbench
 import ./geometry { Point, center }
 
 // A pointer may slip by this many of the screen's pixels, and still be clicking.
@@ -60,7 +62,7 @@ pub fn finish(event: PointerEvent) {
   held = @drag else return
   if event.id != held.pointer { return }
 
-  if @target is some(to) and to != held.from { essay.add_link(Link { from: held.from, to }) }
+  if @target is some(to) and to != held.from { workbench.add_link(Link { from: held.from, to }) }
   cancel()
 }
 
@@ -72,7 +74,7 @@ pub fn click(site: Site) {
 }
 
 pub fn cut(link: Link, event: PointerEvent) {
-  essay.change_web(:toggle_link(link))
+  workbench.make(:toggle_link(link))
 
   // A finger that has lifted doesn't point at the next arrow.
   if event.touch { @pointer_at = none }
@@ -80,7 +82,7 @@ pub fn cut(link: Link, event: PointerEvent) {
 
 fn site_at(point: Point) -> Site? {
   town.first_where(site => {
-    reach = max(geometry.crowd_radius(essay.shown_at(site)), geometry.reach)
+    reach = max(geometry.crowd_radius(onstage.shown_at(site)), geometry.reach)
     point.minus(center(site)).length() <= reach
   })
 }

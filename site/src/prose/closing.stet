@@ -6,7 +6,7 @@ import ../rules/experiment { Experiment }
 import ../rules/saltby
 import ../rules/scores { Scores }
 import ../rules/web { Site }
-import ../state/essay
+import ../state/workbench
 
 // A web whose shares oscillate has no final score, and only the reader's can have a farm.
 pub data Outcome {
@@ -25,9 +25,9 @@ live plain = Experiment(saltby.plain).final_scores()
 live dead_end = Experiment(saltby.with_dead_end).final_scores()
 live circle = Experiment(saltby.with_circle).final_scores()
 live rescued = Experiment(saltby.rescued).final_scores()
-live own = essay.own_run.final_scores()
+live own = workbench.run.final_scores()
 
-live outcomes = essay.own_web.sites().map(site => Outcome {
+live outcomes = workbench.web.sites().map(site => Outcome {
   title: site.title,
   links_in: saltby.plain.sources(site).size,
   plain: points_of(site, @plain),
@@ -63,7 +63,7 @@ pub view Closing() {
       </p>
     </div>
     <Comparison/>
-    <p class="footnote own-settings">{wording.settings_of(essay.own_web)}</p>
+    <p class="footnote own-settings">{wording.settings_of(workbench.web)}</p>
     <p class="footnote">
       "These are the final points in each version of Saltby. Sort by links in, and see how poorly "
       "they predict the rest. A real search engine does this for billions of pages, and treats it as "

@@ -3,10 +3,10 @@ import icons { Icon }
 import ../content/portraits
 import ../content/wording
 import ../rules/web { Farm, largest_farm, town }
-import ../state/essay
+import ../state/workbench
 import ./slider { Slider }
 
-live farm = essay.own_web.farm
+live farm = workbench.web.farm
 
 pub view Farming() {
   <h3>"Build a link farm"</h3>
@@ -20,7 +20,7 @@ pub view Farming() {
       "Farm’s owner"
       <select
         value={@farm.owner}
-        on.change={essay.change_web(:set_farm(Farm { ..@farm, owner: value }))}
+        on.change={workbench.make(:set_farm(Farm { ..@farm, owner: value }))}
       >
         for site in town { <option value={site.name}>{site.title}</option> }
       </select>
@@ -31,13 +31,13 @@ pub view Farming() {
         type="checkbox"
         role="switch"
         checked={@farm.has_links_back}
-        on.change={essay.change_web(:set_farm(Farm { ..@farm, has_links_back: checked }))}
+        on.change={workbench.make(:set_farm(Farm { ..@farm, has_links_back: checked }))}
       />
       "The owner links back"
     </label>
     <p class="effect worth" role="status">
-      if essay.own_web.has_farm() {
-        {wording.farm_worth(essay.own_run)}
+      if workbench.web.has_farm() {
+        {wording.farm_worth(workbench.run)}
       } else {
         "There’s no farm. Give it some pages."
       }
@@ -53,8 +53,8 @@ view SizeSlider() {
       min="0"
       max={largest_farm}
       value={@farm.size}
-      on.input={essay.change_web(:slide_size(value))}
-      on.let_go={essay.end_sweep(:size)}
+      on.input={workbench.make(:slide_size(value))}
+      on.let_go={workbench.end_sweep(:size)}
     />
   </label>
 }
@@ -79,14 +79,14 @@ pub view Trusting() {
             <input
               type="checkbox"
               aria-label="Trust the {site.title}"
-              checked={essay.own_web.trusts(site)}
-              on.change={essay.change_web(:toggle_trust(site))}
+              checked={workbench.web.trusts(site)}
+              on.change={workbench.make(:toggle_trust(site))}
             />
             {site.title}
           </label>
         }
       </div>
     </fieldset>
-    <p class="effect landing" role="status">{wording.effect_of_trust(essay.own_web)}</p>
+    <p class="effect landing" role="status">{wording.effect_of_trust(workbench.web)}</p>
   </div>
 }

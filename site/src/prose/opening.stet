@@ -2,7 +2,8 @@
 import ../content/wording
 import ../rules/experiment { Experiment }
 import ../rules/saltby
-import ../state/essay
+import ../state/guessing
+import ../state/wanderers
 import ../window/scrolling { Passage }
 
 live answer = Experiment(saltby.plain).skipped_ahead()
@@ -21,7 +22,7 @@ pub view Guess() {
     </p>
     <div class="aside guess" role="status">
       <strong>"Which page matters most?"</strong>
-      match (essay.guess, essay.is_answer_out) {
+      match (guessing.guess, guessing.is_answer_out) {
         (none, false) => "Pick one on the map or in the list."
         (none, true) => "You have seen the answer, so guessing is closed."
         (some(site), false) => "Your guess is the {site.title}. Scroll on to put it to the test."
@@ -43,7 +44,7 @@ pub view Walk() {
     </p>
     <div class="aside trail">
       <strong>"Her latest stops"</strong>
-      <span>{essay.trail.map(site => site.title).join(" → ")}</span>
+      <span>{wanderers.trail.map(site => site.title).join(" → ")}</span>
     </div>
     <p>
       "She has no favorites, yet she keeps turning up in the same places. Call a page "
@@ -64,9 +65,9 @@ pub view Release() {
       "it loses them."
     </p>
     <div class="aside answer" role="status">
-      if essay.is_answer_out {
+      if guessing.is_answer_out {
         <strong>"The Gazette wins, with {@scores.of(:gazette).points} points."</strong>
-        {wording.verdict_on_guess(essay.guess, @answer)}
+        {wording.verdict_on_guess(guessing.guess, @answer)}
       } else {
         <strong>"Who will win?"</strong>
         "Wait for the shares to settle, or use the buttons under the map to skip ahead."

@@ -1,6 +1,7 @@
 // The chapter that weighs one good link against a dozen poor ones.
 import ../content/chapters { Chapter }
 import ../state/essay
+import ../state/onstage
 import ../window/scrolling { Passage }
 import ./jump_slider { JumpSlider }
 
@@ -8,7 +9,7 @@ import ./jump_slider { JumpSlider }
 const heaviest = 125.0
 
 live usual = Chapter.farm.opening()
-live weighed = if essay.chapter == :farm { essay.run } else { @usual }
+live weighed = if essay.chapter == :farm { onstage.run } else { @usual }
 live settled = @weighed.final_scores() else panic("The farm's web has no closed circle.")
 live one_link = @settled.of(:lighthouse).from(:link(:gazette))
 live dozen_links = @settled.of(:coupons).from(:link(:farm))

@@ -3,7 +3,7 @@ import icons { Icon }
 import ../rules/challenges { Challenge }
 import ../rules/saltby
 import ../rules/web { Link, Site, town }
-import ../state/essay
+import ../state/workbench
 import ../window/scrolling { Passage }
 import ./farm_and_trust { Farming, Trusting }
 import ./jump_slider { JumpSlider }
@@ -18,16 +18,16 @@ pub view Workshop() {
     </p>
     <div class="aside tools">
       <LinkPicker/>
-      <p class="notice" role="status">{essay.notice}</p>
+      <p class="notice" role="status">{workbench.notice}</p>
       <JumpSlider chapter={:workshop}/>
       <div class="row">
-        <button class="small" disabled={not essay.can_undo} on.click={essay.change_web(:undo)}>
+        <button class="small" disabled={not workbench.can_undo} on.click={workbench.make(:undo)}>
           <Icon name={icons.undo_2}/> "Undo"
         </button>
         <button
           class="small"
-          disabled={saltby.is_untouched(essay.own_web)}
-          on.click={essay.change_web(:restore)}
+          disabled={saltby.is_untouched(workbench.web)}
+          on.click={workbench.make(:restore)}
         >
           "Restore Saltby"
         </button>
@@ -40,10 +40,10 @@ pub view Workshop() {
 }
 
 view Challenges() {
-  <p class="kicker">"Challenges: {essay.solved.size} of {Challenge.all.size} solved"</p>
+  <p class="kicker">"Challenges: {workbench.solved.size} of {Challenge.all.size} solved"</p>
   <ul class="challenges" aria-label="Challenges">
     for challenge in Challenge.all {
-      is_solved = essay.solved.has(challenge)
+      is_solved = workbench.solved.has(challenge)
       <li class.solved={is_solved}>
         <Icon name={if is_solved { icons.circle_check_big } else { icons.circle_dashed }}/>
         if is_solved { <span class="sr-only">"Solved: "</span> }
@@ -60,11 +60,7 @@ view LinkPicker() {
 
   <form
     class="picker"
-    on.submit={
-      if @from != @to {
-        essay.change_web(:toggle_link(Link { from: @from, to: @to }))
-      }
-    }
+    on.submit={if @from != @to { workbench.make(:toggle_link(Link { from: @from, to: @to })) }}
   >
     <PageSelect label="Link from" chosen={edit @from}/>
     <Icon name={icons.arrow_right}/>
@@ -72,7 +68,7 @@ view LinkPicker() {
     <button class="primary" disabled={@from == @to}>
       if @from == @to {
         "Pick two different pages"
-      } else if essay.own_web.has_link(@from, @to) {
+      } else if workbench.web.has_link(@from, @to) {
         "Cut this link"
       } else {
         "Add this link"
