@@ -1,4 +1,5 @@
 @import "stet/look";
+@import "./src/window/layouts.css";
 
 @palette { color: #b4530a; gray: warm }
 
@@ -18,26 +19,6 @@
   --alarm: #ff8d85;
   --calm: #8be0a4;
   --farm: #d3a6ff;
-
-  /* How high the stage is when it sits above the essay. */
-  --stacked-stage: 55svh;
-}
-
-/* The stage is beside the essay, or above it in a window that's upright or under 35.5rem wide. In a
-   window that's too small for either, they take turns under a bar. Other sheets have these sizes too. */
-@media (width < 35.5rem) and (height < 30rem), (height < 17.5rem) {
-  :root {
-    --stacked-stage: 0rem;
-    --turns-bar: 2.5rem;
-    scroll-padding-top: var(--turns-bar);
-    scrollbar-gutter: stable;
-  }
-
-  main { padding-top: var(--turns-bar); }
-
-  /* Neither a wheel nor Tab moves the reader on while the stage hides the essay. */
-  :root:has(.stage-up) { overflow: hidden; }
-  .stage-up article { visibility: hidden; }
 }
 
 body {

@@ -4,11 +4,6 @@
 .picker button { grid-column: 1 / -1; width: 100%; margin: 0; }
 .notice { min-height: 2.9em; color: var(--muted-foreground); font-size: 0.82rem; }
 
-/* Side by side in so narrow an essay, the menus would cut the pages' names short. */
-@media (35.5rem <= width < 640px) and (height >= 17.5rem) and (orientation: landscape) {
-  .picker { grid-template-columns: 1fr auto; }
-}
-
 .challenges { display: grid; gap: 0.5rem; margin: 0; padding: 0; font: 0.88rem / 1.35 var(--font-sans); }
 .challenges li { display: grid; grid-template-columns: auto 1fr; gap: 0.6rem; margin: 0; }
 .solved { color: light-dark(#17703a, var(--calm)); }

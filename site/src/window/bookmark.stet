@@ -1,8 +1,7 @@
 // The reader's place in the essay, which can be found again once the lines have been broken anew.
 import browser
-import page
 import ../content/chapters { Chapter }
-import ./turns
+import ./layout
 
 // However far off a control is, this many pixels on either side of the place stay in view.
 const context = 24.0
@@ -32,13 +31,7 @@ fn span_of(element: Element) -> Span {
 // The part of the window that shows the essay.
 fn in_view() -> Span {
   (_, height) = Window.size()
-  covered = match (turns.bar(), page.rect(".stage")) {
-    (some(bar), _) => bar.height
-    (none, some(stage)) if stage.x < 1.0 => max(stage.y + stage.height, 0.0)
-    else => 0.0
-  }
-
-  Span { top: covered, bottom: F64(height) }
+  Span { top: layout.covered_height(), bottom: F64(height) }
 }
 
 // A chapter takes over when its top is above this.

@@ -2,10 +2,6 @@
   position: relative;
   display: flex;
   flex-direction: column;
-  justify-content: center;
-  gap: 1rem;
-  min-height: 100svh;
-  padding-block: 2rem;
   outline: none;
   opacity: 0.45;
   transition: opacity 0.4s;
@@ -41,16 +37,3 @@ nav button {
 
 nav button:hover { background: var(--night-line); }
 nav button[aria-current="true"] { background: var(--lantern); color: var(--night); font-weight: 700; }
-
-@media (width < 1100px) and (orientation: portrait), (width < 35.5rem), (height < 17.5rem) {
-  .passage {
-    justify-content: start;
-    gap: 0.75rem;
-    min-height: 60svh;
-    padding-block: 1.1rem 4rem;
-    scroll-margin-top: var(--stacked-stage);
-  }
-
-  /* Tab scrolls a control clear of the stage, with room for its focus ring. */
-  .passage :global(:is(button, input, select)) { scroll-margin-top: calc(var(--stacked-stage) + 0.5rem); }
-}

@@ -1,23 +1,18 @@
 // In a window that's too small to share, the essay and the stage take turns.
-import page
 import ../state/essay { Pane }
+import ./layout
 
-// Whether the stage lies over the essay. The styles decide which windows are that small.
+// Whether the stage lies over the essay.
 pub var is_stage_up = false
 
-// The bar of buttons, if this window has it.
-pub fn bar() -> page.Rect? {
-  if page.rect(".turns") is some(box) and box.height > 0.0 { box } else { none }
-}
-
-pub fn raise_stage() { @is_stage_up = bar() is not none }
+pub fn raise_stage() { @is_stage_up = layout.current() == :turns }
 
 pub fn lower_stage() { @is_stage_up = false }
 
 task lower_once_there_is_room {
   run while @is_stage_up
 
-  while bar() is not none { await Window.wait_for(["resize"]) }
+  while layout.current() == :turns { await Window.wait_for(["resize"]) }
 
   lower_stage()
 }
