@@ -15,10 +15,8 @@ marker { fill: var(--mist); }
 .arrow .lane { stroke: var(--farm); stroke-opacity: 0.9; marker-end: url(#lane-arrowhead); }
 .added .line { stroke: var(--calm); stroke-opacity: 0.9; }
 
-/* A wide, unseen stroke makes an arrow easy to hit. */
-.cutter { fill: none; stroke: transparent; stroke-width: 18; stroke-linecap: round; }
-.ready { cursor: pointer; }
-.arrow:has(~ .cutters:hover) .aimed-at { stroke: var(--alarm); stroke-opacity: 1; stroke-dasharray: 7 5; }
+/* The arrow that a click would cut lights up while the pointer is within reach of any. */
+.arrow:has(~ :global(.cutters:hover)) .aimed-at { stroke: var(--alarm); stroke-opacity: 1; stroke-dasharray: 7 5; }
 
 .severed { fill: none; stroke: var(--alarm); stroke-width: 1.3; stroke-linecap: round; }
 

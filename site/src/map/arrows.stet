@@ -6,19 +6,14 @@ import ../state/onstage
 import ./geometry { Curve, Point, bowed, center }
 import ./wiring
 
-live aimed_at = if wiring.is_allowed and wiring.pointer_at is some(point) {
-  nearest_link(point, onstage.run.web.links, @lanes)
-} else {
-  none
-}
-
-live lanes: List<Curve> = match onstage.farm_layout {
+pub live lanes: List<Curve> = match onstage.farm_layout {
   :field(owner) if onstage.run.web.has_link(owner, :farm) => [lane_there(owner), lane_back(owner)]
   :field(owner) => [lane_there(owner)]
   :fan => []
 }
 
-pub view Arrows() {
+// `aimed_at` is the link that a click would cut.
+pub view Arrows(aimed_at: Link?) {
   <Arrowhead id="arrowhead"/>
   <Arrowhead id="lit-arrowhead"/>
   <Arrowhead id="lane-arrowhead" size={20}/>
@@ -26,17 +21,16 @@ pub view Arrows() {
     if not onstage.run.web.links.has(link) { <Severed link={link}/> }
   }
   if onstage.farm_layout is :field(owner) { <Lanes owner={owner}/> }
-  for link in onstage.run.web.links key name(link) { <Arrow link={link}/> }
+  for link in onstage.run.web.links key name(link) { <Arrow link={link} is_aimed_at={aimed_at == link}/> }
   if onstage.farm_layout == :fan and onstage.run.web.has_farm() { <Fan/> }
-  if wiring.is_allowed { <Cutters/> }
 }
 
-fn name(link: Link) -> Text { "{link.from.name} {link.to.name}" }
+pub fn name(link: Link) -> Text { "{link.from.name} {link.to.name}" }
 
 fn edge_of(site: Site) -> F64 { geometry.crowd_radius(onstage.shown_at(site)) + 3.0 }
 
 // An arrow runs between the edges of two crowds, and leaves room for its head.
-fn course(link: Link) -> Curve {
+pub fn course(link: Link) -> Curve {
   bowed(center(link.from), center(link.to)).trimmed(edge_of(link.from), edge_of(link.to) + 6.0)
 }
 
@@ -50,14 +44,7 @@ fn lane_there(owner: TownSite) -> Curve {
 
 fn lane_back(owner: TownSite) -> Curve { geometry.lane_from(owner).trimmed(edge_of(owner), 12.0) }
 
-// The farm's lanes can't be cut, so there's none if one of those is nearer.
-fn nearest_link(point: Point, links: [Link], lanes: [Curve]) -> Link? {
-  link = try links.min_by(other => course(other).distance_to(point))
-  distance = course(link).distance_to(point)
-  if lanes.any(lane => lane.distance_to(point) < distance) { none } else { link }
-}
-
-fn describe(from: Site, to: Site) -> Text { "{from.title} links to {to.title}" }
+pub fn describe(from: Site, to: Site) -> Text { "{from.title} links to {to.title}" }
 
 // Where one of Saltby's own links used to be.
 view Severed(link: Link) {
@@ -85,7 +72,7 @@ view Arrowhead(size: Int = 15, ...marker) {
   </marker>
 }
 
-view Arrow(link: Link) {
+view Arrow(link: Link, is_aimed_at: Bool) {
   live curve = course(link)
 
   <Flow
@@ -96,27 +83,11 @@ view Arrow(link: Link) {
   >
     <path
       class="line"
-      class.aimed-at={@aimed_at == link}
+      class.aimed-at={is_aimed_at}
       d={@curve.path()}
       stroke-width={thickness(link.from, link.to)}
     />
   </Flow>
-}
-
-// These only say whether any arrow is within reach. They overlap, so the one that hears a click
-// needn't be the nearest. The workshop's link picker does their job for a keyboard.
-view Cutters() {
-  <g class="cutters" class.ready={@aimed_at is not none}>
-    if @aimed_at is some(link) { <title>{describe(link.from, link.to)}</title> }
-    for link in onstage.run.web.links key name(link) {
-      <path
-        class="cutter"
-        role="presentation"
-        d={course(link).path()}
-        on.click={if @aimed_at is some(nearest) { wiring.cut(nearest, event) }}
-      />
-    }
-  </g>
 }
 
 view Fan() {

@@ -5,8 +5,9 @@ import ../rules/web { FarmSize, Site }
 import ../state/essay
 import ../state/onstage
 import ./arrows { Arrows }
+import ./cutting { Cutters }
 import ./dots { Dots }
-import ./geometry { badge_radius, center, crowd_radius, field_size }
+import ./geometry { Point, badge_radius, center, crowd_radius, field_size }
 import ./wiring
 
 pub view WebMap() {
@@ -17,15 +18,27 @@ pub view WebMap() {
       role="group"
       aria-label="Map of the web"
       class.editable={wiring.is_allowed}
-      on.pointermove={wiring.pull(event)}
-      on.pointerup={wiring.finish(event)}
+      on.pointermove={
+        cutting.aim_at(on_map(event))
+        wiring.pull(on_map(event), event)
+      }
+      on.pointerup={
+        cutting.aim_at(on_map(event))
+        wiring.finish(event)
+      }
       on.pointercancel={wiring.cancel()}
     >
-      <Arrows/>
+      <Arrows aimed_at={cutting.aimed_at}/>
+      if wiring.is_allowed { <Cutters/> }
       <wiring.LooseWire/>
       for site in onstage.run.web.sites() { <Place site={site}/> }
     </svg>
   </div>
+}
+
+// The event has to be the map's own, since its position is scaled by its element's width.
+fn on_map(event: PointerEvent) -> Point {
+  Point { x: event.x, y: event.y }.times(geometry.width / event.width)
 }
 
 view Place(site: Site) {

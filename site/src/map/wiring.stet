@@ -1,4 +1,4 @@
-// Following the pointer on the map, and drawing a new link by dragging across it.
+// Drawing a new link by dragging across the map.
 import ../rules/web { Link, Site, town }
 import ../state/essay
 import ../state/onstage
@@ -12,10 +12,6 @@ const slip = 8.0
 data Drag { pointer: Int, from: Site, pressed_at: Point, tip: Point? = none }
 
 var drag: Drag? = none
-
-// Where the pointer last was. A click's own position won't do: it's rounded to a whole pixel, and a
-// phone moves it toward whatever it guesses was meant.
-pub var pointer_at: Point? = none
 
 // The browser follows a drag with a click on the page where it began, which mustn't count.
 var is_click_spent = false
@@ -40,14 +36,7 @@ pub fn begin(from: Site, event: PointerEvent) {
 
 fn on_screen(event: PointerEvent) -> Point { Point { x: event.client_x, y: event.client_y } }
 
-// The event has to be the map's own, since its position is scaled by its element's width.
-fn on_map(event: PointerEvent) -> Point {
-  Point { x: event.x, y: event.y }.times(geometry.width / event.width)
-}
-
-pub fn pull(event: PointerEvent) {
-  tip = on_map(event)
-  @pointer_at = tip
+pub fn pull(tip: Point, event: PointerEvent) {
   held = @drag else return
   is_near_start =
     on_screen(event).minus(held.pressed_at).length() <= slip or site_at(tip) == held.from
@@ -58,7 +47,6 @@ pub fn pull(event: PointerEvent) {
 }
 
 pub fn finish(event: PointerEvent) {
-  @pointer_at = on_map(event)
   held = @drag else return
   if event.id != held.pointer { return }
 
@@ -71,13 +59,6 @@ pub fn cancel() { @drag = none }
 pub fn click(site: Site) {
   if not @is_click_spent { essay.choose(site) }
   @is_click_spent = false
-}
-
-pub fn cut(link: Link, event: PointerEvent) {
-  workbench.make(:toggle_link(link))
-
-  // A finger that has lifted doesn't point at the next arrow.
-  if event.touch { @pointer_at = none }
 }
 
 fn site_at(point: Point) -> Site? {
