@@ -1,6 +1,5 @@
 marker { fill: var(--mist); }
 #lit-arrowhead { fill: var(--moon); }
-#lane-arrowhead { fill: var(--farm); }
 
 .line {
   fill: none;
@@ -11,8 +10,6 @@ marker { fill: var(--mist); }
 }
 
 .lit .line { stroke: var(--moon); stroke-opacity: 0.85; marker-end: url(#lit-arrowhead); }
-.arrow .strand { marker-end: none; }
-.arrow .lane { stroke: var(--farm); stroke-opacity: 0.9; marker-end: url(#lane-arrowhead); }
 .added .line { stroke: var(--calm); stroke-opacity: 0.9; }
 
 /* The arrow that a click would cut lights up while the pointer is within reach of any. */

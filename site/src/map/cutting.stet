@@ -3,7 +3,9 @@ import ../rules/web { Link }
 import ../state/onstage
 import ../state/workbench
 import ./arrows { course }
-import ./geometry { Curve, Point }
+import ./farm_drawing
+import ./field { Lane }
+import ./geometry { Point }
 import ./wiring
 
 // Where the pointer last was. A click's own position won't do: it's rounded to a whole pixel, and a
@@ -11,7 +13,7 @@ import ./wiring
 var pointer_at: Point? = none
 
 pub live aimed_at = if wiring.is_allowed and @pointer_at is some(point) {
-  nearest_link(point, onstage.run.web.links, arrows.lanes)
+  nearest_link(point, onstage.run.web.links, farm_drawing.lanes)
 } else {
   none
 }
@@ -19,10 +21,10 @@ pub live aimed_at = if wiring.is_allowed and @pointer_at is some(point) {
 pub fn aim_at(point: Point) { @pointer_at = point }
 
 // The farm's lanes can't be cut, so there's none if one of those is nearer.
-fn nearest_link(point: Point, links: [Link], lanes: [Curve]) -> Link? {
+fn nearest_link(point: Point, links: [Link], lanes: [Lane]) -> Link? {
   link = try links.min_by(other => course(other).distance_to(point))
   distance = course(link).distance_to(point)
-  if lanes.any(lane => lane.distance_to(point) < distance) { none } else { link }
+  if lanes.any(lane => lane.curve.distance_to(point) < distance) { none } else { link }
 }
 
 fn cut(event: PointerEvent) {

@@ -2,9 +2,9 @@
 import browser
 import math { tau }
 import ../state/essay
-import ../state/onstage
 import ../state/pacing
 import ../state/wanderers
+import ./farm_drawing
 import ./flight
 import ./geometry { Point }
 
@@ -57,7 +57,7 @@ fn paint(pen: CanvasRenderingContext2D, elapsed: F64) {
   pen.clear_rect(0, 0, geometry.width, geometry.height)
   var readers = List<Point>(), jumpers = List<Point>()
   for wanderer in wanderers.dots.wanderers {
-    at = flight.position(wanderer, elapsed, onstage.farm_layout)
+    at = flight.position(wanderer, elapsed, farm_drawing.for_dots)
     is_in_air = 0.0 < flight.progress(wanderer, elapsed) < 1.0
     if wanderer.way == :jump and is_in_air { jumpers.push(at) } else { readers.push(at) }
   }

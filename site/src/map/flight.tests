@@ -1,4 +1,5 @@
 import ../rules/web { TownSite }
+import ./field
 
 test "a wanderer leaves from one seat, keeps close to the link, and lands on the next" {
   (from, to) = (Seat { site: :gazette, number: 200 }, Seat { site: :tavern, number: 90 })
@@ -24,8 +25,7 @@ test "wanderers sit inside the field, and keep to its lanes" (owner: TownSite, n
   expect seat.x.abs() < 150.0 and seat.y.abs() < 25.0
 
   // An eighth of a seat's pull is left at the middle of the trip.
-  expect position(leaving, 0.5, :field(owner)).minus(geometry.lane_to(owner).at(0.5)).length()
-    < 45.0
-  expect position(returning, 0.5, :field(owner)).minus(geometry.lane_from(owner).at(0.5)).length()
+  expect position(leaving, 0.5, :field(owner)).minus(field.road_to(owner).at(0.5)).length() < 45.0
+  expect position(returning, 0.5, :field(owner)).minus(field.road_from(owner).at(0.5)).length()
     < 45.0
 }

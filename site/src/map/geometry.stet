@@ -1,7 +1,5 @@
 // Where things are on the map, in the units of its viewBox.
-import math { tau }
-import ../rules/saltby
-import ../rules/web { FarmSize, Site, TownSite }
+import ../rules/web { Site }
 
 pub const width = 760.0
 pub const height = 700.0
@@ -13,6 +11,9 @@ pub const reach = 42.0
 // The square of a crowd's radius grows by this for each wanderer, so its area shows its size.
 const room_per_wanderer = 7.5
 
+// Seats that are this far apart pack evenly, as a sunflower's seeds do.
+const golden_angle = 2.39996323
+
 pub data Point { x: F64, y: F64 }
 
 pub fn Point.plus(self, other: Point) -> Point { Point { x: @x + other.x, y: @y + other.y } }
@@ -23,7 +24,7 @@ pub fn Point.times(self, factor: F64) -> Point { Point { x: @x * factor, y: @y *
 
 pub fn Point.length(self) -> F64 { (@x * @x + @y * @y).sqrt() }
 
-fn Point.sideways(self) -> Point { Point { x: @y, y: -@x } }
+pub fn Point.sideways(self) -> Point { Point { x: @y, y: -@x } }
 
 pub fn Point.written(self) -> Text { "{@x.to_fixed(1)} {@y.to_fixed(1)}" }
 
@@ -47,71 +48,6 @@ pub table center(site: Site) -> Point {
   :farm       => Point { x: 350.0, y: 645.0 }
 }
 
-// The Coupon Hut's dozen pages fan out below it. The reader's farm can be too large for that, and
-// its owner may have no room around it, so it has a field at the foot of the map.
-pub type FarmLayout = fan | field(owner: TownSite)
-
-pub const fan_pages = saltby.with_farm.farm.size
-
-pub fn fan_page(number: Int) -> Point {
-  from_middle = F64(number) - F64(fan_pages - 1) / 2.0
-  center(:coupons).plus(polar(center(:farm).y - center(:coupons).y, tau / 4.0 + 0.19 * from_middle))
-}
-
-pub const field_size = Point { x: 300.0, y: 50.0 }
-
-const field_columns = 17
-
-// Where a page is from the middle of the field. They're planted in up to three rows of one length.
-pub fn field_page(number: Int, size: FarmSize) -> Point {
-  require 0 <= number < size
-
-  rows = size.ceil_div(field_columns)
-  columns = size.ceil_div(rows)
-  Point {
-    x: 17.0 * (F64(number / rows) - F64(columns - 1) / 2.0),
-    y: 15.0 * (F64(number % rows) - F64(rows - 1) / 2.0),
-  }
-}
-
-// Where the road to an owner leaves the top of the field, and how it bends to miss the other pages.
-table road_plan(owner: TownSite) -> (F64, F64) {
-  :bait       => (440.0, 0.16)
-  :bakery     => (480.0, -0.22)
-  :band       => (450.0, 0.08)
-  :cat        => (280.0, -0.18)
-  :coupons    => (220.0, 0.26)
-  :ferry      => (440.0, 0.24)
-  :forum      => (290.0, -0.02)
-  :gazette    => (220.0, 0.2)
-  :lighthouse => (215.0, 0.28)
-  :museum     => (230.0, 0.0)
-  :tavern     => (425.0, 0.28)
-  :tides      => (220.0, 0.14)
-  :farm       => panic("The farm has a town page for its owner.")
-}
-
-// One arrow stands for all of the field's links, and one beside it for all the links back.
-pub fn lane_to(owner: TownSite) -> Curve { lane(owner, 8.0) }
-
-pub fn lane_from(owner: TownSite) -> Curve {
-  there = lane(owner, -8.0)
-  Curve { ..there, start: there.end, end: there.start }
-}
-
-fn lane(owner: TownSite, from_middle: F64) -> Curve {
-  (gate, bend) = road_plan(owner)
-  road =
-    bowed(Point { x: gate, y: center(:farm).y - field_size.y / 2.0 }, center(owner), bend: bend)
-  gap = road.end.minus(road.start)
-  shift = gap.sideways().times(from_middle / gap.length())
-  Curve {
-    start: road.start.plus(shift),
-    control: road.control.plus(shift),
-    end: road.end.plus(shift),
-  }
-}
-
 // A label is just outside its crowd, on a side that's clear of Saltby's arrows.
 pub fn label_offset(site: Site, wanderers: Int) -> Point {
   below = crowd_radius(wanderers) + 24.0
@@ -129,6 +65,9 @@ pub fn crowd_radius(wanderers: Int) -> F64 {
   inner = badge_radius + 4.0
   (inner * inner + F64(wanderers) * room_per_wanderer).sqrt()
 }
+
+// Where a wanderer sits, from the middle of its page.
+pub fn seat_offset(seat: Int) -> Point { polar(crowd_radius(seat), F64(seat) * golden_angle) }
 
 pub data Curve { start: Point, control: Point, end: Point }
 

@@ -17,7 +17,8 @@
 .editable .site:not(.site-farm) { cursor: grab; }
 .reach { fill: transparent; }
 
-.halo {
+/* The farm's two drawings have halos and discs too. */
+:global(.halo) {
   fill: var(--lantern);
   fill-opacity: 0.09;
   stroke: var(--lantern);
@@ -25,22 +26,21 @@
   transition: r 0.5s;
 }
 
-.disc {
+:global(.disc) {
   fill: #203556;
   stroke: #6f8bb8;
   stroke-width: 1.5;
   transition: fill 0.2s;
 }
 
-.field, .field ~ .disc { stroke: var(--farm); stroke-opacity: 0.9; }
-.dead-end .halo { stroke: var(--alarm); stroke-opacity: 1; stroke-width: 2.5; }
-.aimed-at .halo { stroke: var(--calm); stroke-opacity: 1; stroke-width: 3; }
+.dead-end :global(.halo) { stroke: var(--alarm); stroke-opacity: 1; stroke-width: 2.5; }
+.aimed-at :global(.halo) { stroke: var(--calm); stroke-opacity: 1; stroke-width: 3; }
 .emblem { color: var(--moon); font-size: 22px; }
 .trust-mark { color: var(--night); font-size: 30px; }
 .trust-mark :global(svg) { fill: var(--jump); }
-.site:hover .disc { stroke: var(--moon); }
-.site:focus-visible .halo { stroke: var(--moon); stroke-opacity: 1; stroke-width: 3; }
-.site[aria-pressed="true"] .disc { fill: var(--moon); stroke: var(--moon); }
+.site:hover :global(.disc) { stroke: var(--moon); }
+.site:focus-visible :global(.halo) { stroke: var(--moon); stroke-opacity: 1; stroke-width: 3; }
+.site[aria-pressed="true"] :global(.disc) { fill: var(--moon); stroke: var(--moon); }
 .site[aria-pressed="true"] .emblem { color: var(--night); }
 
 text {

@@ -1,13 +1,14 @@
 // The drawing of the web.
 import icons { Icon }
 import ../content/portraits
-import ../rules/web { FarmSize, Site }
+import ../rules/web { Site }
 import ../state/essay
 import ../state/onstage
-import ./arrows { Arrows }
+import ./arrows { Arrowheads, Arrows, SeveredLinks }
 import ./cutting { Cutters }
 import ./dots { Dots }
-import ./geometry { Point, badge_radius, center, crowd_radius, field_size }
+import ./farm_drawing { FarmLinks, FarmPages }
+import ./geometry { Point, badge_radius, center, crowd_radius }
 import ./wiring
 
 pub view WebMap() {
@@ -28,7 +29,9 @@ pub view WebMap() {
       }
       on.pointercancel={wiring.cancel()}
     >
-      <Arrows aimed_at={cutting.aimed_at}/>
+      <Arrowheads/>
+      <SeveredLinks/>
+      <FarmLinks><Arrows aimed_at={cutting.aimed_at}/></FarmLinks>
       if wiring.is_allowed { <Cutters/> }
       <wiring.LooseWire/>
       for site in onstage.run.web.sites() { <Place site={site}/> }
@@ -61,11 +64,7 @@ view Place(site: Site) {
     on.keydown.enter={essay.choose(site)}
     on.keydown.space.prevent={essay.choose(site)}
   >
-    match (site, onstage.farm_layout) {
-      (:farm, :fan) => <FanPages/>
-      (:farm, :field(_)) => <Field size={onstage.run.web.farm.size}/>
-      else => <Badge site={site} points={@points}/>
-    }
+    if site == :farm { <FarmPages/> } else { <Badge site={site} points={@points}/> }
     if @is_trusted { <TrustMark/> }
     <text style.translate="{@label.x}px {@label.y}px">
       {site.title}
@@ -87,29 +86,4 @@ view TrustMark() {
   <g class="trust-mark" transform="translate(6 -36)">
     <Icon name={portraits.trust_mark} width="30" height="30"/>
   </g>
-}
-
-view FanPages() {
-  for number in 0..geometry.fan_pages {
-    at = geometry.fan_page(number).minus(center(:farm))
-    <circle class="halo" cx={at.x} cy={at.y} r="13"/>
-    <rect class="disc" x={at.x - 6.0} y={at.y - 8.0} width="12" height="16" rx="3"/>
-  }
-}
-
-view Field(size: FarmSize) {
-  corner = field_size.times(-0.5)
-
-  <rect
-    class="halo field"
-    x={corner.x}
-    y={corner.y}
-    width={field_size.x}
-    height={field_size.y}
-    rx="8"
-  />
-  for number in 0..size {
-    at = geometry.field_page(number, size)
-    <rect class="disc" x={at.x - 4.5} y={at.y - 6.0} width="9" height="12" rx="2"/>
-  }
 }

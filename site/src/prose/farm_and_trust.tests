@@ -1,5 +1,5 @@
 import test_tabs { BrowserTab, css }
-import ../map/geometry
+import ../map/field
 import ../rules/web { Site }
 import ../testing/readings {
   farm_settings, has_no_marks, listed_sites, marked_rows, numbers, points, points_and_marks,
@@ -127,7 +127,7 @@ test "the farm's links can't be drawn or cut on the map" {
     tab.pointer_up()
   }
 
-  for lane in [geometry.lane_to(:cat), geometry.lane_from(:cat)] { press_on_map(tab, lane.at(0.5)) }
+  for lane in [field.road_to(:cat), field.road_from(:cat)] { press_on_map(tab, lane.at(0.5)) }
 
   expect tab.count(css(".arrow")) == 24 and tab.count(css(".cutter")) == 22
   expect row(tab, :cat) == "1 Cat Blog 227"

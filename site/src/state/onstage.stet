@@ -1,6 +1,5 @@
 // The experiment that's on the stage, and the ways that it moves on.
 import ../content/chapters { Chapter }
-import ../map/geometry { FarmLayout }
 import ../rules/experiment { Experiment }
 import ../rules/web { Percent, Site, Web }
 import ./essay
@@ -13,12 +12,6 @@ var example = Chapter.guess.opening()
 
 pub live run = if essay.chapter == :workshop { workbench.run } else { @example }
 pub live scores = @run.scores()
-
-pub live farm_layout = if essay.chapter == :workshop and workbench.web.has_farm() {
-  FarmLayout.field(workbench.web.farm.owner)
-} else {
-  FarmLayout.fan
-}
 
 pub fn shown_at(site: Site) -> Int {
   if essay.chapter.has_crowd { @scores.of(site).points } else { 0 }

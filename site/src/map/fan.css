@@ -1,0 +1,1 @@
+:global(.arrow) path.strand { marker-end: none; }
