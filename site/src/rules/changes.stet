@@ -68,7 +68,9 @@ pub fn ChangeLog.apply(edit self, change: Change, run: Experiment) -> Web {
     }
   }
 
+  // Once the farm's slider has moved, no slide stops letting go of it from ending the sweep.
   claim if change is :slide_size(_) { @size_for_undo is not none }
+  claim if change is :slide_jumps(_) { @size_for_undo == old @size_for_undo }
 
   if change is :slide_size(_) | :slide_jumps(_) {
     if @before_sweep is none { @before_sweep = run.skipped_ahead() }
@@ -105,6 +107,8 @@ pub fn ChangeLog.end_sweep(edit self, slider: Slider, now: Web) {
   } else {
     @before_sweep is none and every later: Web { identical(@before(later), (old self).before(now)) }
   }
+
+  claim if slider == :jumps { @size_for_undo == old @size_for_undo }
 
   if slider == :size {
     // Another change may have ended its sweep already.
