@@ -20,8 +20,9 @@ pub view WebMap() {
       aria-label="Map of the web"
       class.editable={wiring.is_allowed}
       on.pointermove={
-        cutting.aim_at(on_map(event))
-        wiring.pull(on_map(event), event)
+        point = on_map(event)
+        cutting.aim_at(point)
+        wiring.pull(point, event)
       }
       on.pointerup={
         cutting.aim_at(on_map(event))
